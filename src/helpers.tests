@@ -1,0 +1,15 @@
+import ./orientation { Orientation, Pose }
+
+// Returns a rotation about the z axis.
+pub fn turned(degrees: F64) -> Orientation {
+  half = degrees.to_radians() / 2.0
+  Orientation.of(half.cos(), 0.0, 0.0, half.sin()) else panic("an angle is finite")
+}
+
+// Returns the angle of the shortest turn from one pose to the other.
+pub fn degrees_between(a: Pose, b: Pose) -> F64 {
+  pairs = [(a.w, b.w), (a.x, b.x), (a.y, b.y), (a.z, b.z)]
+  difference = pairs.sum(((p, q)) => F64((p - q).units).powi(2)).sqrt()
+  sum = pairs.sum(((p, q)) => F64((p + q).units).powi(2)).sqrt()
+  4.0 * min(difference, sum).atan2(max(difference, sum)).to_degrees()
+}

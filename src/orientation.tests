@@ -1,0 +1,49 @@
+import ./helpers { degrees_between, turned }
+
+fn pose_of(w: F64, x: F64, y: F64, z: F64) -> Pose? { Orientation.of(w, x, y, z)?.pose() }
+
+test "a quaternion of any length or sign gives the same pose" {
+  scale = each(1.0, -1.0, 16_384.0, 1e300, -1e-300)
+  expect pose_of(3.0 * scale, 0.0, -4.0 * scale, 0.0) == Pose { w: 0.6, x: 0, y: -0.8, z: 0 }
+  expect pose_of(0.0, 0.0, -3.0 * scale, 4.0 * scale) == Pose { w: 0, x: 0, y: 0.6, z: -0.8 }
+}
+
+test "a quaternion that's zero or isn't finite is refused" {
+  expect pose_of(0.0, 0.0, 0.0, 0.0) is none
+  expect pose_of(1.0, each(F64.infinity(), F64.infinity() * 0.0), 0.0, 0.0) is none
+}
+
+test "any other quaternion has a pose" (w: F64, x: F64, y: F64, z: F64) {
+  parts = [w, x, y, z]
+  is_rotation = parts.all(part => part.is_finite()) and parts.any(part => part != 0.0)
+  expect (pose_of(w, x, y, z) is not none) == is_rotation
+}
+
+test "the way from 350 to 30 degrees goes through 0, and from 170 to 210 through 180" {
+  expect turned(350.0).toward(turned(30.0), 0.25).pose() == turned(0.0).pose()
+  expect turned(170.0).toward(turned(-150.0), 0.25).pose() == turned(180.0).pose()
+}
+
+test "a half turn goes the same way whichever signs the log has" {
+  from = Orientation.of(each(1.0, -1.0), 0.0, 0.0, 0.0) else panic("it isn't zero")
+  to = Orientation.of(0.0, 0.0, 0.0, each(1.0, -1.0)) else panic("it isn't zero")
+  expect from.toward(to, 0.5).pose() == turned(90.0).pose()
+}
+
+fn expect_shortest_path(from: Orientation, to: Orientation, fraction: F64) {
+  between = from.toward(to, fraction).pose()
+  whole = degrees_between(from.pose(), to.pose())
+  expect (degrees_between(from.pose(), between) - whole * fraction).abs() < 1e-6
+  expect (degrees_between(between, to.pose()) - whole * (1.0 - fraction)).abs() < 1e-6
+}
+
+test "interpolation takes the shorter way at an even speed" (a: [i8; 4], b: [i8; 4], step: u8) {
+  from = Orientation.of(F64(a[0]), F64(a[1]), F64(a[2]), F64(a[3])) else return
+  to = Orientation.of(F64(b[0]), F64(b[1]), F64(b[2]), F64(b[3])) else return
+  expect_shortest_path(from, to, F64(step) / 255.0)
+}
+
+test "so it does for a tiny turn, and for nearly half a turn" {
+  degrees = each(1e-12, 1e-6, 0.01, 1.0, 3.0, 179.999, 180.001, 359.999999)
+  expect_shortest_path(turned(20.0), turned(20.0 + degrees), 0.3)
+}
