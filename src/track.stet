@@ -1,0 +1,69 @@
+// The samples that one sensor has delivered so far, in event order.
+import sorted
+import ./orientation { Orientation, Pose }
+import ./ticks { Time }
+
+pub data Sample { time: Time, orientation: Orientation }
+
+// Every sample is kept, since a late one can land between any two.
+pub type Track { samples: sorted.SortedMap<Int, Orientation> }
+  claim @samples.is_valid()
+  claim every time: Int {
+    if @samples.has(time) { -ticks.max_time <= time <= ticks.max_time }
+  }
+
+pub spec fn Track.has(self, time: Int) -> Bool { @samples.has(time) }
+
+pub spec fn Track.holds(self, sample: Sample) -> Bool {
+  identical(@samples.value_of(sample.time), some(sample.orientation))
+}
+
+pub fn Track.new() -> Track {
+  claim every time: Int { not result.has(time) }
+
+  Track { samples: sorted.SortedMap.new() }
+}
+
+// Replaces any sample that has the same time.
+pub fn Track.add(edit self, sample: Sample) {
+  claim @holds(sample)
+  claim every time: Int { @has(time) == (time == sample.time or (old self).has(time)) }
+  claim every other: Sample {
+    other.time == sample.time or @holds(other) == (old self).holds(other)
+  }
+
+  _ = @samples.put(sample.time, sample.orientation)
+}
+
+pub fn Track.at_or_before(self, time: Int) -> Sample? {
+  claim if result is some(sample) { sample.time <= time and @has(sample.time) and @holds(sample) }
+  claim every other: Int {
+    if other <= time and @has(other) { result is some(sample) and other <= sample.time }
+  }
+
+  var earlier = @samples.iter().at_most(time).descending()
+  entry = try earlier.next()
+  Sample { time: entry.key, orientation: entry.value }
+}
+
+pub fn Track.at_or_after(self, time: Int) -> Sample? {
+  claim if result is some(sample) { sample.time >= time and @has(sample.time) and @holds(sample) }
+  claim every other: Int {
+    if other >= time and @has(other) { result is some(sample) and other >= sample.time }
+  }
+
+  var later = @samples.iter().at_least(time)
+  entry = try later.next()
+  Sample { time: entry.key, orientation: entry.value }
+}
+
+// Returns none unless there's a sample on each side. One at `time` itself counts for both.
+pub fn Track.pose_at(self, time: Int) -> Pose? {
+  interpolate(try @at_or_before(time), try @at_or_after(time), time)
+}
+
+fn interpolate(before: Sample, after: Sample, time: Int) -> Pose {
+  if before.time == after.time { return before.orientation.pose() }
+  fraction = F64(time - before.time) / F64(after.time - before.time)
+  before.orientation.toward(after.orientation, fraction).pose()
+}
