@@ -6,8 +6,9 @@ pub const max_time = 1_000_000_000_000_000_000
 // A time that a log may give.
 pub type Time = Int where -max_time <= it <= max_time, "has to be within 10^18 microseconds of 0"
 
+pub type Hertz = Decimal(6)
+
 // Ticks per second. Above a million, two ticks would share a microsecond.
-type Hertz = Decimal(6)
 pub type Rate = Hertz where 0 < it <= 1_000_000, "has to be above 0, and at most 1000000"
 
 // The period in microseconds is this, divided by the rate in millionths of a hertz.

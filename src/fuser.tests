@@ -1,0 +1,56 @@
+import ./helpers { turned }
+import ./ticks { Time }
+
+// Has a tick every 100 microseconds.
+fn fuser_with(promises: [Lateness]) -> Fuser { Fuser.new(10_000, promises) }
+
+fn Fuser.deliver(edit self, at: Int, sensor: Size, time: Time, degrees: F64) {
+  @wait_until(at)
+  @receive(sensor, Sample { time, orientation: turned(degrees) })
+}
+
+// Returns each tick that comes out before `time`, and when it does.
+fn Fuser.ticks_before(edit self, time: Int) -> List<(Int, Int)> {
+  @wait_until(time)
+  var emitted = List<(Int, Int)>()
+  while @emit() is some(frame) { emitted.push((frame.tick, frame.emitted_at)) }
+  emitted
+}
+
+test "a tick waits until nothing can arrive between it and the sample after it" {
+  var fuser = fuser_with([50us])
+  fuser.deliver(60, 0, 50, 0.0)
+  fuser.deliver(190, 0, 180, 13.0)
+  expect fuser.ticks_before(230) == []
+
+  // This arrives at the last moment that its promise allows.
+  fuser.deliver(230, 0, 180, 26.0)
+  fuser.wait_until(231)
+  expect fuser.emit()
+    == Frame { tick: 1, time: 100, emitted_at: 230, waited_for: 0, poses: [turned(10.0).pose()] }
+}
+
+test "a tick waits for the slowest sensor" {
+  var fuser = fuser_with([10us, 500us, 20us])
+  for sensor in 0..3 { fuser.deliver(0, sensor, 0, 0.0) }
+  expect fuser.ticks_before(500) == []
+  fuser.wait_until(501)
+  expect fuser.emit()?.waited_for == 1
+}
+
+test "a silent sensor holds up the ticks, and then they all come out in order" {
+  var fuser = fuser_with([0us])
+  fuser.deliver(0, 0, 0, 0.0)
+  expect fuser.ticks_before(9000) == [(0, 0)]
+  fuser.deliver(9000, 0, 350, 0.0)
+  expect fuser.ticks_before(99_000) == [(1, 9000), (2, 9000), (3, 9000)]
+}
+
+test "the stream starts at the first tick that every sensor covers" {
+  var fuser = fuser_with([400us, 400us])
+  fuser.deliver(310, 0, 310, 0.0)
+  fuser.deliver(320, 1, 320, 0.0)
+  fuser.deliver(330, 0, 20, 0.0)
+  fuser.deliver(340, 1, 120, 0.0)
+  expect fuser.ticks_before(9000) == [(2, 720), (3, 720)]
+}
