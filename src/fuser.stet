@@ -1,7 +1,7 @@
-// Decides when each tick is emitted. The fuser sees only the samples that have arrived, and a clock
-// that its caller moves forward, just as it would on a live stream.
+// Decides when each tick is emitted, and when it's revised. The fuser sees only the samples that
+// have arrived, and a clock that its caller moves forward, just as it would on a live stream.
 import ./orientation { Pose }
-import ./ticks { Rate, tick_time }
+import ./ticks { Rate, Time, tick_time }
 import ./track { Sample, Track }
 
 // The longest that a sensor promises to take, from a sample's event time to its arrival.
@@ -13,6 +13,10 @@ pub data Feed { lateness: Lateness, track: Track }
 // neighbours were the last to become certain.
 pub data Frame { tick: Int, time: Int, emitted_at: Int, waited_for: Size, poses: List<Pose> }
 
+// A new pose for one sensor at a tick. A tick's revisions count from 1, whichever sensors they're
+// for.
+pub data Revision { tick: Int, time: Int, emitted_at: Int, number: Int, sensor: Size, pose: Pose }
+
 pub type Fuser {
   pub readonly rate: Rate,
   pub readonly feeds: List<Feed>,
@@ -22,8 +26,10 @@ pub type Fuser {
   // The ticks in first_tick..next_tick have been emitted.
   pub readonly first_tick: Int = 0,
   pub readonly next_tick: Int = 0,
+  revisions_by_tick: Map<Int, Int> = Map(),
 }
   claim @feeds.size > 0 and @first_tick <= @next_tick
+  claim every tick, _ in @revisions_by_tick { @first_tick <= tick < @next_tick }
 
   // Every tick that has been emitted is certain.
   claim every tick in @first_tick..@next_tick {
@@ -68,18 +74,121 @@ pub fn Fuser.wait_until(edit self, time: Int) {
   @clock = time
 }
 
-// Takes in a sample that arrives at the clock's time.
-pub fn Fuser.receive(edit self, sensor: Size, sample: Sample) {
-  require sensor < @feeds.size
+pub spec fn Fuser.revision_count(self, tick: Int) -> Int { @revisions_by_tick.get(tick) else 0 }
 
-  @feeds[sensor].track.add(sample)
+// True if a sample with this event time breaks its promise by arriving at `now`.
+pub fn is_late(time: Time, lateness: Lateness, now: Int) -> Bool {
+  claim result == (now - time > lateness.micros())
+
+  now > time + lateness.micros()
+}
+
+// Takes in a sample that arrives at the clock's time, and revises the emitted ticks that it
+// changes.
+pub fn Fuser.receive(edit self, sensor: Size, sample: Sample) -> List<Revision> {
+  require sensor < @feeds.size
+  claim @rate == old @rate and @clock == old @clock
+  claim @first_tick == old @first_tick and @next_tick == old @next_tick
+  claim @feeds.size == old @feeds.size and @feeds[sensor].track.holds(sample)
+  claim @feeds[sensor].lateness == old @feeds[sensor].lateness
+  claim every other in 0..@feeds.size {
+    other == sensor or identical(@feeds[other], old @feeds[other])
+  }
+
+  // A revision names an emitted tick, and carries its next number.
+  claim every revision in result {
+    @first_tick <= revision.tick < @next_tick
+      and revision.time == tick_time(@rate, revision.tick)
+      and revision.number == (old self).revision_count(revision.tick) + 1
+      and revision.number == @revision_count(revision.tick)
+  }
+
+  claim every later in 0..result.size {
+    every earlier in 0..later { result[earlier].tick < result[later].tick }
+  }
+
+  // It gives the sensor's new pose, which is a change.
+  claim every revision in result {
+    revision.sensor == sensor
+      and @feeds[sensor].track.pose_at(revision.time) == revision.pose
+      and (old self).feeds[sensor].track.pose_at(revision.time) != revision.pose
+  }
+
+  // An emitted tick that isn't revised hasn't changed.
+  claim every tick in @first_tick..@next_tick {
+    result.any(revision => revision.tick == tick)
+      or (@revision_count(tick) == (old self).revision_count(tick)
+        and @feeds[sensor].track.pose_at(tick_time(@rate, tick))
+          == (old self).feeds[sensor].track.pose_at(tick_time(@rate, tick)))
+  }
+
+  // A sample that keeps its promise never changes what has been emitted.
+  claim if not is_late(sample.time, @feeds[sensor].lateness, @clock) { result.is_empty() }
+
+  (from, to) = @ticks_in_reach(sensor, sample.time)
+  edit track = @feeds[sensor].track
+  earlier_poses =
+    List.filled_by(to - from, offset => track.pose_at(ticks.time_of(@rate, from + offset)))
+  track.add(sample)
   @last_arrival = @clock
+
+  var revisions = List<Revision>()
+  for tick in from..to {
+    invariant every revision in revisions {
+      from <= revision.tick < tick
+        and revision.number == (old self).revision_count(revision.tick) + 1
+        and @revisions_by_tick.get(revision.tick) == revision.number
+    }
+
+    invariant every other: Int {
+      revisions.any(revision => revision.tick == other)
+        or @revisions_by_tick.get(other) == (old self).revisions_by_tick.get(other)
+    }
+
+    invariant every other in from..tick {
+      revisions.any(revision => revision.tick == other)
+        or track.pose_at(tick_time(@rate, other)) == earlier_poses[other - from]
+    }
+
+    time = ticks.time_of(@rate, tick)
+    pose = track.pose_at(time) else panic("an emitted tick has both neighbours")
+    if earlier_poses[tick - from] == pose { continue }
+    number = (@revisions_by_tick.get(tick) else 0) + 1
+    @revisions_by_tick[tick] = number
+    revisions.push(Revision { tick, time, emitted_at: @clock, number, sensor, pose })
+  }
+
+  revisions
+}
+
+// Returns the range of emitted ticks that a sample at `time` would be a neighbour of.
+fn Fuser.ticks_in_reach(self, sensor: Size, time: Time) -> (Int, Int) {
+  require sensor < @feeds.size
+  claim @first_tick <= result.0 <= result.1 and (result.0 == result.1 or result.1 <= @next_tick)
+  claim every tick in @first_tick..@next_tick {
+    (result.0 <= tick < result.1) != @feeds[sensor].track.shields(tick_time(@rate, tick), time)
+  }
+
+  track = @feeds[sensor].track
+  var from = @first_tick, to = @next_tick
+  if track.at_or_before(time - 1) is some(before) {
+    from = max(from, ticks.first_from(@rate, before.time + 1))
+  }
+
+  if track.at_or_after(time + 1) is some(after) {
+    to = min(to, ticks.first_from(@rate, after.time))
+  }
+
+  (from, max(from, to))
 }
 
 // Emits the next tick, if it became certain before the clock's time.
 pub fn Fuser.emit(edit self) -> Frame? {
   claim if result is none { identical(self, old self) }
   claim identical(@feeds, old @feeds) and @rate == old @rate and @clock == old @clock
+
+  claim every tick: Int { @revision_count(tick) == (old self).revision_count(tick) }
+  claim if result is some(frame) { @revision_count(frame.tick) == 0 }
 
   // No tick is skipped or repeated.
   claim if result is some(frame) {

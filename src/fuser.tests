@@ -1,12 +1,23 @@
 import ./helpers { turned }
-import ./ticks { Time }
 
 // Has a tick every 100 microseconds.
 fn fuser_with(promises: [Lateness]) -> Fuser { Fuser.new(10_000, promises) }
 
-fn Fuser.deliver(edit self, at: Int, sensor: Size, time: Time, degrees: F64) {
+// Returns the tick and the number of each revision that the sample causes.
+fn Fuser.revised_by(
+  edit self,
+  at: Int,
+  sensor: Size,
+  time: Time,
+  degrees: F64,
+) -> List<(Int, Int)> {
   @wait_until(at)
-  @receive(sensor, Sample { time, orientation: turned(degrees) })
+  revisions = @receive(sensor, Sample { time, orientation: turned(degrees) })
+  revisions.map(revision => (revision.tick, revision.number))
+}
+
+fn Fuser.deliver(edit self, at: Int, sensor: Size, time: Time, degrees: F64) {
+  expect @revised_by(at, sensor, time, degrees) == []
 }
 
 // Returns each tick that comes out before `time`, and when it does.
@@ -53,4 +64,29 @@ test "the stream starts at the first tick that every sensor covers" {
   fuser.deliver(330, 0, 20, 0.0)
   fuser.deliver(340, 1, 120, 0.0)
   expect fuser.ticks_before(9000) == [(2, 720), (3, 720)]
+}
+
+// Has emitted ticks 0 to 4, for two sensors that each turn 10 degrees a tick.
+fn fuser_after_five_ticks() -> Fuser {
+  var fuser = fuser_with([10us, 10us])
+  for sensor in 0..2 { fuser.deliver(0, sensor, 0, 0.0) }
+  for sensor in 0..2 { fuser.deliver(400, sensor, 400, 40.0) }
+  expect fuser.ticks_before(1000).size == 5
+  fuser
+}
+
+test "a late sample revises the ticks between its neighbours, and each tick counts its own" {
+  var fuser = fuser_after_five_ticks()
+  expect fuser.revised_by(1000, 0, 200, 90.0) == [(1, 1), (2, 1), (3, 1)]
+  expect fuser.revised_by(1001, 0, 250, 0.0) == [(3, 2)]
+  expect fuser.revised_by(1002, 1, 400, 0.0) == [(1, 2), (2, 2), (3, 3), (4, 1)]
+}
+
+test "a late sample that changes no pose revises nothing" {
+  var fuser = fuser_after_five_ticks()
+  expect fuser.revised_by(1000, 0, 400, 40.0) == []   // It's sent twice.
+  expect fuser.revised_by(1000, 0, 150, 15.0) == []   // It's just what was interpolated.
+  expect fuser.revised_by(1000, 0, -500, 99.0) == []  // It's before the stream's start.
+  expect fuser.revised_by(1000, 0, 650, 99.0) == []   // Its ticks haven't been emitted yet.
+  expect fuser.ticks_before(9000) == []
 }

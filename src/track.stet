@@ -18,6 +18,13 @@ pub spec fn Track.holds(self, sample: Sample) -> Bool {
   identical(@samples.value_of(sample.time), some(sample.orientation))
 }
 
+// True if there's a sample that's nearer to `time` than one at `newcomer`, and on the same side.
+pub spec fn Track.shields(self, time: Int, newcomer: Int) -> Bool {
+  any other: Int {
+    @has(other) and (time <= other < newcomer or newcomer < other <= time)
+  }
+}
+
 pub fn Track.new() -> Track {
   claim every time: Int { not result.has(time) }
 
@@ -30,6 +37,11 @@ pub fn Track.add(edit self, sample: Sample) {
   claim every time: Int { @has(time) == (time == sample.time or (old self).has(time)) }
   claim every other: Sample {
     other.time == sample.time or @holds(other) == (old self).holds(other)
+  }
+
+  // It changes no pose that another sample shields from it.
+  claim every time: Int {
+    if (old self).shields(time, sample.time) { @pose_at(time) == (old self).pose_at(time) }
   }
 
   _ = @samples.put(sample.time, sample.orientation)
