@@ -1,0 +1,28 @@
+// Plays a log of arrivals to a fuser, as if they were coming in live.
+import ./fuser { Frame, Fuser, Lateness, Revision }
+import ./ticks { Rate, Time }
+import ./track { Sample }
+
+pub data Sensor { name: Text, lateness: Lateness }
+
+// `sensor` is a position in the list of sensors.
+pub data Arrival { at: Time, sensor: Size, sample: Sample }
+
+pub type Event = emitted(Frame) | revised(Revision)
+
+// Passes each event to `handle` as it happens. `arrivals` has to be in order of arrival.
+pub fn replay<E>(rate: Rate, sensors: [Sensor], arrivals: [Arrival], handle: fn(Event) fails E) {
+  var fuser = Fuser.new(rate, sensors.map(sensor => sensor.lateness))
+  for arrival in arrivals {
+    emit_before(edit fuser, arrival.at, handle)
+    for revision in fuser.receive(arrival.sensor, arrival.sample) { handle(:revised(revision)) }
+  }
+
+  // The clock runs on after the log ends, so that the last ticks wait out their promises too.
+  emit_before(edit fuser, Int.max_value(), handle)
+}
+
+fn emit_before<E>(edit fuser: Fuser, time: Int, handle: fn(Event) fails E) {
+  fuser.wait_until(time)
+  while fuser.emit() is some(frame) { handle(:emitted(frame)) }
+}

@@ -1,0 +1,165 @@
+// Compares the whole stream with a slow model of SPEC.md, which steps through every microsecond.
+// Its sensors only turn about one axis, so it works with exact angles and has no quaternions.
+import random
+import ./helpers { degrees_between, turned }
+import ./orientation { Pose }
+
+type Instant = Int where -10 <= it <= 30
+type Delay = Int where -2 <= it <= 25
+type Ninths = Int where 0 <= it < 18  // Of a turn, and twice around to get both signs.
+type Promise = Int where 0 <= it <= 8
+type Kilohertz = Int where 100 <= it <= 1000
+type SensorCount = Int where 1 <= it <= 3
+
+data Sent { sensor: u8, time: Instant, delay: Delay, ninths: Ninths }
+
+// A fraction of degrees.
+data Angle { numerator: Int, denominator: Int }
+
+fn Angle.is_same_as(self, other: Angle) -> Bool {
+  difference = @numerator * other.denominator - other.numerator * @denominator
+  difference % (360 * @denominator * other.denominator) == 0
+}
+
+data Label { emitted_at: Int, tick: Int, time: Int, revision: Int, sensor: Int }
+data Emitted { tick: Int, revision: Int, angles: List<Angle> }
+
+type Model {
+  kilohertz: Int,
+  promises: List<Int>,
+  degrees: Map<(Int, Int), Int> = Map(),  // By sensor and event time.
+  emitted: List<Emitted> = [],
+  stream: List<(Label, Angle)> = [],
+}
+
+fn Model.time_of(self, tick: Int) -> Int { (tick * 1000).floor_div(@kilohertz) }
+
+fn Model.neighbours(self, sensor: Int, tick: Int) -> (Int, Int)? {
+  times = @degrees.keys().filter(key => key.0 == sensor).map(key => key.1)
+  before = try times.filter(time => time <= @time_of(tick)).max()
+  after = try times.filter(time => time >= @time_of(tick)).min()
+  (before, after)
+}
+
+fn Model.angle(self, sensor: Int, tick: Int) -> Angle {
+  (before, after) = @neighbours(sensor, tick) else panic("the tick has been emitted")
+  start = @degrees[(sensor, before)]
+  shorter_turn = (@degrees[(sensor, after)] - start + 180).floor_mod(360) - 180
+  span = max(after - before, 1)
+  Angle { numerator: start * span + shorter_turn * (@time_of(tick) - before), denominator: span }
+}
+
+fn Model.is_certain(self, tick: Int, now: Int) -> Bool {
+  for sensor, promise in @promises {
+    (before, after) = @neighbours(sensor, tick) else return false
+    for time in before..=after {
+      if now + 1 - time <= promise { return false }
+    }
+  }
+
+  true
+}
+
+fn Model.write(edit self, now: Int, state: Emitted, sensor: Int) {
+  time = @time_of(state.tick)
+  label = Label { emitted_at: now, tick: state.tick, time, revision: state.revision, sensor }
+  @stream.push((label, state.angles[sensor]))
+}
+
+fn Model.receive(edit self, now: Int, sensor: Int, sent: Sent) {
+  @degrees[(sensor, sent.time)] = sent.ninths * 40
+  for index in 0..@emitted.size {
+    angle = @angle(sensor, @emitted[index].tick)
+    if angle.is_same_as(@emitted[index].angles[sensor]) { continue }
+    expect sent.delay > @promises[sensor]
+    @emitted[index].angles[sensor] = angle
+    @emitted[index].revision += 1
+    @write(now, @emitted[index], sensor)
+  }
+}
+
+fn Model.emit(edit self, now: Int) {
+  for tick in -10..=31 {
+    is_next = if @emitted.last() is some(last) { tick == last.tick + 1 } else { true }
+    if not (is_next and @is_certain(tick, now)) { continue }
+    angles = List.filled_by(@promises.size, sensor => @angle(sensor, tick))
+    state = Emitted { tick, revision: 0, angles }
+    for sensor in 0..@promises.size { @write(now, state, sensor) }
+    @emitted.push(state)
+  }
+}
+
+fn modelled_stream(kilohertz: Int, promises: [Promise], log: [Sent]) -> List<(Label, Angle)> {
+  var model = Model { kilohertz, promises: promises.map(promise => Int(promise)) }
+  for now in -12..=55 {
+    for sent in log {
+      if sent.time + sent.delay == now { model.receive(now, sent.sensor % promises.size, sent) }
+    }
+
+    model.emit(now)
+  }
+
+  model.stream
+}
+
+fn real_stream(kilohertz: Kilohertz, promises: [Promise], log: [Sent]) -> List<(Label, Pose)> {
+  sensors = promises.map(promise => Sensor { name: "any", lateness: promise * 1us })
+  arrivals = log.map(sent => Arrival {
+    at: sent.time + sent.delay,
+    sensor: sent.sensor % promises.size,
+    sample: Sample { time: sent.time, orientation: turned(F64(sent.ninths * 40)) },
+  })
+
+  var stream = List<(Label, Pose)>()
+  rate: Rate = ticks.Hertz.units(kilohertz * 1_000_000_000)
+  replay(rate, sensors, arrivals.sorted_by(arrival => arrival.at), event => match event {
+    :emitted(Frame { emitted_at, tick, time, poses, .. }) => for sensor, pose in poses {
+      stream.push((Label { emitted_at, tick, time, revision: 0, sensor }, pose))
+    }
+    :revised(Revision { emitted_at, tick, time, number, sensor, pose }) => {
+      stream.push((Label { emitted_at, tick, time, revision: number, sensor }, pose))
+    }
+  })
+
+  stream
+}
+
+// Returns the number of revisions.
+fn expect_same_streams(kilohertz: Kilohertz, promises: [Promise], log: [Sent]) -> Int {
+  real = real_stream(kilohertz, promises, log)
+  modelled = modelled_stream(kilohertz, promises, log)
+  expect real.map(row => row.0) == modelled.map(row => row.0)
+  for index, (_, angle) in modelled {
+    expected = turned(F64(angle.numerator) / F64(angle.denominator)).pose()
+    expect degrees_between(real[index].1, expected) < 1e-6
+  }
+
+  real.count(row => row.0.revision > 0)
+}
+
+test "the stream matches the model" (
+  kilohertz: Kilohertz,
+  promises: [Promise; 3],
+  sensor_count: SensorCount,
+  log: List<Sent>,
+) {
+  _ = expect_same_streams(kilohertz, promises[..sensor_count], log)
+}
+
+// Generated lists are mostly too short for three sensors to get as far as a revision.
+test "so it does on busy logs" {
+  var rng = random.new(7), revisions = 0
+  for _ in 0..100 {
+    promises = List.filled_by(1 + rng.below(3), _ => Promise(rng.below(9)))
+    log = List.filled_by(40, _ => Sent {
+      sensor: u8(rng.below(6)),
+      time: rng.below(41) - 10,
+      delay: rng.below(if rng.below(3) == 0 { 28 } else { 8 }) - 2,
+      ninths: rng.below(18),
+    })
+
+    revisions += expect_same_streams(100 + rng.below(901), promises, log)
+  }
+
+  expect revisions > 500
+}
