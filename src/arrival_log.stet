@@ -1,0 +1,43 @@
+// Reads a log of arrivals from CSV.
+import csv
+import ./orientation { Orientation }
+import ./replay { Arrival, Sensor }
+import ./ticks { Time }
+import ./track { Sample }
+
+data Row { arrival_us: Time, sensor: Text, event_us: Time, w: F64, x: F64, y: F64, z: F64 }
+Row is csv.Csv
+
+pub type Problem = unknown_sensor(line: Int, name: Text) | not_a_rotation(line: Int)
+
+pub Problem is Shown {
+  fn text(self) -> LogLine {
+    match self {
+      :unknown_sensor(line, name) => "the sensor {name} has no --lateness, on line {line}"
+      :not_a_rotation(line) => "a quaternion can't be zero, infinite or NaN, on line {line}"
+    }
+  }
+}
+
+// Returns the arrivals in order of arrival time. Those that tie stay in the order of their lines.
+pub fn read(text: Str, sensors: [Sensor]) -> List<Arrival> {
+  var positions = Map<Text, Size>()
+  for position, sensor in sensors { positions[sensor.name] = position }
+
+  var reader = csv.named_reader(text, ','), arrivals = List<Arrival>()
+  reader.rename_columns(name => name.trim())
+  while reader.next() {
+    row = reader.decode<Row>(csv.RecordOptions { trim_cells: true })
+    sensor = positions.get(row.sensor) else fail Problem.unknown_sensor(reader.line, row.sensor)
+    orientation =
+      Orientation.of(row.w, row.x, row.y, row.z) else fail Problem.not_a_rotation(reader.line)
+    arrivals.push(Arrival {
+      at: row.arrival_us,
+      sensor,
+      sample: Sample { time: row.event_us, orientation },
+    })
+  }
+
+  arrivals.sort_by_int(arrival => arrival.at)
+  arrivals
+}

@@ -1,0 +1,46 @@
+import ./helpers { turned }
+
+const header = "arrival_us,sensor,event_us,w,x,y,z\n"
+
+fn read_for_a_leg(text: Str) -> List<Arrival> {
+  read(text, [Sensor { name: "hip", lateness: 1ms }, Sensor { name: "knee", lateness: 2ms }])
+}
+
+fn complaint(text: Str) -> Text {
+  _ = read_for_a_leg(text) catch e { return "{e}" }
+  "none"
+}
+
+test "columns are found by name, and spaces and other columns are ignored" {
+  [arrival] = read_for_a_leg(
+    "x, y, z, w, battery, sensor, event_us, arrival_us\r\n0, 0, 2, 2, 80%, knee, -5, 7\r\n"
+  ) else panic("there's one row")
+  expect (arrival.at, arrival.sensor, arrival.sample.time) == (7, 1, -5)
+  expect arrival.sample.orientation.pose() == turned(90.0).pose()
+}
+
+test "rows are put in order of arrival, and ties keep their order" {
+  arrivals = read_for_a_leg("{header}9,hip,1,1,0,0,0\n5,knee,3,1,0,0,0\n5,hip,2,1,0,0,0\n")
+  expect arrivals.map(arrival => arrival.sample.time) == [3, 2, 1]
+}
+
+test "a bad row is refused, with its line" {
+  expect complaint("{header}1,hip,1,1,0,0,0\n\n1,toe,1,1,0,0,0\n")
+    == "the sensor toe has no --lateness, on line 4"
+  expect complaint("{header}1,hip,1,{each("0", "nan", "inf")},0,0,0\n")
+    == "a quaternion can't be zero, infinite or NaN, on line 2"
+  expect complaint("{header}1,hip,1.5,1,0,0,0\n") == "event_us: must be a whole number, on line 2"
+  expect complaint("{header}1000000000000000001,hip,1,1,0,0,0\n")
+    == "arrival_us: has to be within 10^18 microseconds of 0, on line 2"
+  expect complaint("{header}1,hip,1,1,0\n")
+    == "a row has a different number of cells than the header, on line 2"
+  expect complaint("sensor,event_us,w,x,y,z\nhip,1,1,0,0,0\n")
+    == "arrival_us: there's no column with this name, on line 2"
+}
+
+test "a damaged log is read or refused, and never panics" (position: u8, new_byte: u8?) {
+  var log = copy "{header}10,hip,0,1,0,0,0\n25,\"knee\",20,0.5,-0.5,5e-1,.5\n".bytes
+  index = Int(position) % log.size
+  if new_byte is some(byte) { log[index] = byte } else { log.truncate(index) }
+  _ = complaint(log.utf8_lossy())
+}
