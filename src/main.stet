@@ -6,6 +6,7 @@ import ./arrival_log
 import ./fuser { Lateness }
 import ./pose_stream
 import ./replay { Arrival, Sensor }
+import ./summary { Summary }
 import ./ticks { Rate }
 
 // Replays a log of orientation samples, and emits each sensor's pose at fixed event-time ticks.
@@ -63,12 +64,18 @@ fn run(options: Options) {
 
   // The whole log is checked first, so that a bad row can't leave half a stream behind.
   arrivals = read_log(options.log, sensors)
+  var summary = Summary.new()
   io.save_or_print(options.out?.path(), add => {
     add(pose_stream.header)
-    replay.replay(options.rate, sensors, arrivals, event => add(pose_stream.rows(event, sensors)))
+    replay.replay(options.rate, sensors, arrivals, event => {
+      summary.add(event)
+      add(pose_stream.rows(event, sensors))
+    })
   }) catch e {
     fail Stop { failure: :lost_output, message: "can't write the pose stream: {e}" }
   }
+
+  io.print_error(summary.lines(sensors, arrivals).join("\n"))
 }
 
 fn main() -> u8 {

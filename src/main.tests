@@ -16,6 +16,13 @@ const small_stream = """
 
   """
 
+const small_summary = """
+  3 ticks from 0 to 20000 us, and 1 revision
+  hip: 3 samples from 0 to 20000 us, 1 late (promised 5 ms, slowest 50 ms)
+  knee: 2 samples from 0 to 20000 us, 0 late (promised 15 ms, slowest 11 ms)
+
+  """
+
 fn with_tool(scene: fn()) {
   scenarios.run(main, autostart: false, files: [("log", small_log)], scene)
 }
@@ -26,11 +33,20 @@ fn refusal(exit_code: u8, message: Str) -> CommandResult {
 
 test "a log from a file or standard input gives a stream that's printed or saved" with scenarios {
   with_tool(() => {
-    printed = CommandResult { stdout: small_stream }
+    printed = CommandResult { stdout: small_stream, stderr: small_summary }
     expect run_command("log {small_options}") == printed
     expect run_command("- {small_options}", input: "\u{feff}{small_log}") == printed
     expect run_command("log {small_options} --out poses") == CommandResult { ..printed, stdout: "" }
     expect read_file("poses") == small_stream
+  })
+}
+
+test "a sensor with no samples holds up every tick, and the summary shows it" with scenarios {
+  with_tool(() => {
+    result = run_command("log {small_options} --lateness toe=1ms")
+    expect result.exit_code == 0 and result.stdout == pose_stream.header
+    expect result.stderr.starts_with("No tick has a sample of every sensor on both sides\n")
+    expect result.stderr.ends_with("\ntoe: no samples\n")
   })
 }
 
