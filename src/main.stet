@@ -3,11 +3,13 @@ import cli
 import io
 import system
 import ./arrival_log
+import ./finality { Finality }
 import ./fuser { Lateness }
 import ./pose_stream
 import ./replay { Arrival, Sensor }
 import ./summary { Summary }
 import ./ticks { Rate }
+import ./timeline
 
 // Replays a log of orientation samples, and emits each sensor's pose at fixed event-time ticks.
 // The log is CSV, with the columns arrival_us, sensor, event_us, w, x, y and z.
@@ -16,6 +18,7 @@ data Options {
   rate: Rate,           // ticks per second, such as 60 or 29.97
   lateness: Promises,   // a sensor and its promised maximum lateness, such as hip=20ms
   out: cli.File?,       // where to save the pose stream, which is otherwise printed
+  timeline: cli.File?,  // where to save an SVG timeline of when each tick became final
 }
 
 type Promises = List<(Text, Lateness)>
@@ -29,7 +32,8 @@ Options is cli.Cli {
   log as "LOG",
   rate as "-r --rate HZ",
   lateness as "-l --lateness SENSOR=TIME",
-  out as "-o --out FILE"
+  out as "-o --out FILE",
+  timeline as "-t --timeline FILE"
 }
 
 table Failure | exit_code: u8 {
@@ -58,21 +62,37 @@ fn refuse_same_file(first: cli.File?, second: cli.File?, message: Str) {
   if is_same { fail Stop { failure: :cannot_run, message } }
 }
 
-fn run(options: Options) {
+fn refuse_overwriting(options: Options) {
   refuse_same_file(options.log.file(), options.out, "--out would overwrite the log")
+  refuse_same_file(options.log.file(), options.timeline, "--timeline would overwrite the log")
+  refuse_same_file(options.out, options.timeline, "--timeline would overwrite --out")
+}
+
+fn run(options: Options) {
+  refuse_overwriting(options)
   sensors = options.lateness.map(((name, lateness)) => Sensor { name, lateness })
 
   // The whole log is checked first, so that a bad row can't leave half a stream behind.
   arrivals = read_log(options.log, sensors)
-  var summary = Summary.new()
+  var summary = Summary.new(), finality = Finality.new(timeline.max_columns)
   io.save_or_print(options.out?.path(), add => {
     add(pose_stream.header)
     replay.replay(options.rate, sensors, arrivals, event => {
       summary.add(event)
+      finality.add(event)
       add(pose_stream.rows(event, sensors))
     })
   }) catch e {
     fail Stop { failure: :lost_output, message: "can't write the pose stream: {e}" }
+  }
+
+  if options.timeline is some(file) {
+    // Two names for a new file can only be found to be the same once it exists.
+    refuse_overwriting(options)
+    svg = timeline.draw(summary.headline(), options.rate, sensors, finality)
+    io.save_or_print(file.path(), add => add(svg)) catch e {
+      fail Stop { failure: :lost_output, message: "can't write the timeline: {e}" }
+    }
   }
 
   io.print_error(summary.lines(sensors, arrivals).join("\n"))

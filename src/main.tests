@@ -50,6 +50,48 @@ test "a sensor with no samples holds up every tick, and the summary shows it" wi
   })
 }
 
+fn timeline_of(arguments: Str) -> Text {
+  expect run_command("{arguments} --timeline t.svg").exit_code == 0
+  read_file("t.svg") else panic("the timeline was saved")
+}
+
+fn tooltips(svg: Str) -> List<Text> {
+  svg.lines().filter_map(line => "{(try line.cut_text("<title>").1).cut('<').0}")
+}
+
+test "the timeline has a bar for each tick, and another for each that's revised" with scenarios {
+  with_tool(() => {
+    svg = timeline_of("log {small_options}")
+    revised = "Tick 1: emitted after 25 ms, waiting for knee; final after 50 ms and 1 revision"
+    expect tooltips(svg) == [
+      "Tick 0: final after 15 ms, waiting for knee",
+      revised,
+      "Tick 2: final after 15 ms, waiting for knee",
+      revised,
+    ]
+
+    // The scale goes to 25 ms, and is 170 high.
+    expect svg.contains(`height="102.0"><title>Tick 0`)
+      and svg.contains(`height="170.0"><title>Tick 1`)
+  })
+}
+
+test "there's a timeline for no ticks, one tick, or ticks at the ends of time" with scenarios {
+  with_tool(() => {
+    expect tooltips(timeline_of("log {small_options} -l toe=1ms")) == []
+
+    time = each(-ticks.max_time, 0, ticks.max_time)
+    write_file(
+      "log",
+      "arrival_us,sensor,event_us,w,x,y,z\n{each(-ticks.max_time, ticks.max_time)},<a>,{time},1,0,0,0\n",
+    )
+    svg = timeline_of("log -r {each("0.000001", "1000000")} -l <a>={each("0s", "300000000h")}")
+    expect tooltips(svg).size == 1
+      and svg.contains("waiting for &lt;a&gt;")
+      and not svg.contains("NaN")
+  })
+}
+
 test "a sensor's name is quoted if it needs to be" with scenarios {
   with_tool(() => {
     write_file("log", "arrival_us,sensor,event_us,w,x,y,z\n0,\"a,b\",0,0,-1,0,0\n")
@@ -95,6 +137,16 @@ test "the log is never overwritten" with scenarios {
   with_tool(() => {
     expect run_command("log {small_options} --out ./log")
       == refusal(2, "--out would overwrite the log")
+    expect run_command("log {small_options} --timeline ./log")
+      == refusal(2, "--timeline would overwrite the log")
     expect read_file("log") == small_log
+  })
+}
+
+test "the timeline never overwrites the stream" with scenarios {
+  with_tool(() => {
+    expect run_command("log {small_options} --out new --timeline ./new")
+      == refusal(2, "--timeline would overwrite --out")
+    expect read_file("new") == small_stream
   })
 }
