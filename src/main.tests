@@ -76,6 +76,17 @@ test "the timeline has a bar for each tick, and another for each that's revised"
   })
 }
 
+test "the timeline has a lane for each sensor, with its late samples in red" with scenarios {
+  with_tool(() => {
+    svg = timeline_of("log {small_options}")
+    expect svg.contains(">hip, within 5 ms<") and svg.contains(">knee, within 15 ms<")
+    [hip, late_hip, knee, late_knee] =
+      svg.lines().filter(line => line.starts_with("<path")) else panic("each lane has two paths")
+    expect [hip, late_hip, knee, late_knee].map(path => path.count("M")) == [3, 1, 2, 0]
+    expect late_hip.contains(`d="M525 `)  // It's under the middle tick.
+  })
+}
+
 test "there's a timeline for no ticks, one tick, or ticks at the ends of time" with scenarios {
   with_tool(() => {
     expect tooltips(timeline_of("log {small_options} -l toe=1ms")) == []

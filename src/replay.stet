@@ -1,5 +1,5 @@
 // Plays a log of arrivals to a fuser, as if they were coming in live.
-import ./fuser { Frame, Fuser, Lateness, Revision }
+import ./fuser { Frame, Fuser, Lateness, Revision, is_late }
 import ./ticks { Rate, Time }
 import ./track { Sample }
 
@@ -7,6 +7,8 @@ pub data Sensor { name: Text, lateness: Lateness }
 
 // `sensor` is a position in the list of sensors.
 pub data Arrival { at: Time, sensor: Size, sample: Sample }
+
+pub fn Arrival.is_late(self, sensor: Sensor) -> Bool { is_late(@sample.time, sensor.lateness, @at) }
 
 pub type Event = emitted(Frame) | revised(Revision)
 

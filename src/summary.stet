@@ -1,5 +1,4 @@
 // Tells the user what the stream covers, and how well each sensor kept its promise.
-import ./fuser
 import ./replay { Arrival, Event, Sensor }
 
 pub type Summary { ticks: Int = 0, revisions: Int = 0, first_time: Int = 0, last_time: Int = 0 }
@@ -44,7 +43,7 @@ fn describe(sensor: Sensor, arrivals: [Arrival]) -> Text {
     (times.min(), times.max(), delays.max()) else return "{sensor.name}: no samples"
 
   samples = arrivals.size.with_noun("sample", "samples")
-  late = arrivals.count(arrival => fuser.is_late(arrival.sample.time, sensor.lateness, arrival.at))
+  late = arrivals.count(arrival => arrival.is_late(sensor))
   promise = "promised {milliseconds(sensor.lateness.micros())}, slowest {milliseconds(slowest)}"
   "{sensor.name}: {samples} from {first} to {last} us, {late} late ({promise})"
 }

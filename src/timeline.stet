@@ -2,7 +2,7 @@
 import markup
 import printf
 import ./finality { Column, Finality }
-import ./replay { Sensor }
+import ./replay { Arrival, Sensor }
 import ./summary { milliseconds }
 import ./ticks { Rate }
 
@@ -30,7 +30,10 @@ const sensor_colors: List<Text> = [
   "#3f7cc4", "#f0a830", "#3aa68b", "#8d6cc4", "#62c0e0", "#9a7150", "#9bbb45", "#66717f",
 ]
 
-fn color_of(sensor: Size) -> Str { sensor_colors[sensor % sensor_colors.size] }
+fn color_of(sensor: Size) -> Text {
+  if sensor < sensor_colors.size { return sensor_colors[sensor] }
+  "hsl({40 + sensor * 107 % 281}, 55%, {if sensor % 2 == 0 { 36 } else { 68 }}%)"
+}
 
 // Times are measured from the first tick, since a log's own may count from 1970.
 type TimeAxis { rate: Rate, origin: Int, span: Int, period: Int }
@@ -170,10 +173,54 @@ fn Picture.add_panels(edit self, axis: TimeAxis, sensors: [Sensor], finality: Fi
   }))
 }
 
-pub fn draw(headline: Str, rate: Rate, sensors: [Sensor], finality: Finality) -> Text {
+// The lanes are also the key to the sensors' colors.
+fn Picture.add_lanes(edit self, axis: TimeAxis, sensors: [Sensor], arrivals: [Arrival]) {
+  @add_heading(
+    "Samples",
+    "Each sensor's samples, at their event times. The tall red ones arrived later than it promised.",
+  )
+  for position, own in summary.by_sensor(sensors, arrivals) {
+    sensor = sensors[position]
+    late = own.filter(arrival => arrival.is_late(sensor))
+    color = color_of(position)
+    @parts.push("""
+      <circle fill="{color}" cx="{plot_left + 5.0}" cy="{@bottom + 4}" r="5"/>
+      <text x="{plot_left + 15.0}" y="{@bottom + 8}">{name_of(sensor)}, within {milliseconds(sensor.lateness.micros())}</text>
+      <path stroke="{color}" stroke-width="2" d="{marks(axis, own, @bottom + 18, 8)}"/>
+      <path stroke="{late_color}" stroke-width="2" d="{marks(axis, late, @bottom + 14, 16)}"/>
+
+      """)
+    @bottom += 38
+  }
+
+  @add_time_labels(axis)
+}
+
+// Returns a path with a stroke at each pixel of the plot that has a sample.
+fn marks(axis: TimeAxis, arrivals: [Arrival], top: Int, height: Int) -> Text {
+  var pixels = Set<Int>()
+  for arrival in arrivals {
+    x = axis.x(arrival.sample.time)
+    if plot_left <= x <= plot_left + plot_width {
+      pixels.add(x.round().to_int() else panic("it's inside the plot"))
+    }
+  }
+
+  pixels.map(x => "M{x} {top}v{height}").join("")
+}
+
+pub fn draw(
+  headline: Str,
+  rate: Rate,
+  sensors: [Sensor],
+  arrivals: [Arrival],
+  finality: Finality,
+) -> Text {
   var picture = Picture { bottom: 56 }
   if not finality.columns.is_empty() {
-    picture.add_panels(TimeAxis.new(rate, finality.columns), sensors, finality)
+    axis = TimeAxis.new(rate, finality.columns)
+    picture.add_panels(axis, sensors, finality)
+    picture.add_lanes(axis, sensors, arrivals)
   }
 
   height = picture.bottom + 24
