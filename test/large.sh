@@ -1,0 +1,50 @@
+#!/bin/sh
+# Runs the built program on long logs, and checks the stream's rules on every row.
+set -eu
+
+# Prints the numbers of ticks and revisions, or fails at the first row that breaks a rule.
+check_stream() {
+  awk -F, -v rate="$1" -v promise="$2" '
+    function broken(rule) { print "line " NR ": " rule ": " $0 > "/dev/stderr"; exit 1 }
+    NR == 1 { next }
+    $1 < emitted { broken("time went back") }
+    $1 < $3 + promise { broken("emitted too early") }
+    $3 != int($2 * 1000000 / rate) { broken("wrong tick time") }
+    { emitted = $1 }
+    $4 > 0 {
+      if (!($2 in latest) || $4 != ++latest[$2]) broken("wrong revision number")
+      revisions++
+    }
+    $4 == 0 && (ticks == 0 || $2 != last) {
+      if (ticks++ > 0 && $2 != last + 1) broken("a tick was skipped or repeated")
+      last = $2
+      latest[$2] = 0
+    }
+    END { print ticks + 0, revisions + 0 }' poses.csv
+}
+
+# Seventeen trackers at 100 Hz for five minutes, with every thousandth sample late.
+awk 'BEGIN {
+  print "arrival_us,sensor,event_us,w,x,y,z"
+  for (step = 0; step <= 30000; step++) for (sensor = 0; sensor < 17; sensor++) {
+    delay = step % 1000 == 500 + sensor ? 300000 : (step * 7919 + sensor * 104729) % 20000
+    angle = step * step / 10000 + sensor
+    printf "%d,s%d,%d,%f,%f,0,0\n", step * 10000 + delay, sensor, step * 10000, cos(angle), sin(angle)
+  }
+}' > rig.csv
+
+promises=$(awk 'BEGIN { for (sensor = 0; sensor < 17; sensor++) print "--lateness s" sensor "=20ms" }')
+"$PROGRAM" rig.csv --rate 100 $promises --out poses.csv --timeline timeline.svg
+counts=$(check_stream 100 20000)
+[ "$counts" = "30001 510" ] || { echo "the rig gave $counts"; exit 1; }
+[ "$(wc -c < timeline.svg)" -lt 1000000 ] || { echo "the timeline is too large"; exit 1; }
+
+# Half a million samples that arrive in reverse order, all within their promise.
+awk 'BEGIN {
+  print "arrival_us,sensor,event_us,w,x,y,z"
+  for (step = 500000; step >= 0; step--) printf "%d,arm,%d,1,%d,0,0\n", 500000000 - step, step * 1000, step % 7
+}' > reversed.csv
+
+"$PROGRAM" reversed.csv --rate 60 --lateness arm=500s --out poses.csv
+counts=$(check_stream 60 500000000)
+[ "$counts" = "30001 0" ] || { echo "the reversed log gave $counts"; exit 1; }
