@@ -95,6 +95,12 @@ pub fn Fuser.receive(edit self, sensor: Size, sample: Sample) -> List<Revision> 
     other == sensor or identical(@feeds[other], old @feeds[other])
   }
 
+  // The sensor's other samples stay as they were.
+  claim every other: Sample {
+    other.time == sample.time
+      or @feeds[sensor].track.holds(other) == (old self).feeds[sensor].track.holds(other)
+  }
+
   // A revision names an emitted tick, and carries its next number.
   claim every revision in result {
     @first_tick <= revision.tick < @next_tick
