@@ -1,5 +1,4 @@
 // Orientations as sensors measure them, and poses as the stream gives them.
-import arrays
 import extra/space
 
 // A quaternion of length 1.
@@ -33,7 +32,8 @@ pub fn Orientation.toward(self, other: Orientation, fraction: F64) -> Orientatio
 }
 
 pub fn Orientation.pose(self) -> Pose {
-  [x, y, z, w] = arrays.map(@quaternion.parts, part => rounded(part))
+  parts = @quaternion.parts
+  (x, y, z, w) = (rounded(parts[0]), rounded(parts[1]), rounded(parts[2]), rounded(parts[3]))
   is_negative = [w, x, y, z].first_where(part => part != 0) is some(leading) and leading < 0
   if is_negative { Pose { w: -w, x: -x, y: -y, z: -z } } else { Pose { w, x, y, z } }
 }
