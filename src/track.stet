@@ -69,13 +69,52 @@ pub fn Track.at_or_after(self, time: Int) -> Sample? {
   Sample { time: entry.key, orientation: entry.value }
 }
 
+// True if these are the nearest samples on either side of `time`.
+pub spec fn Track.are_neighbours(self, before: Sample, after: Sample, time: Int) -> Bool {
+  @holds(before) and @holds(after) and before.time <= time <= after.time and every other: Int {
+    not (@has(other) and (before.time < other <= time or time <= other < after.time))
+  }
+}
+
 // Returns none unless there's a sample on each side. One at `time` itself counts for both.
 pub fn Track.pose_at(self, time: Int) -> Pose? {
+  claim (result is not none)
+    == ((any before: Int { @has(before) and before <= time })
+      and any after: Int { @has(after) and time <= after })
+
+  claim if result is some(pose) {
+    any before: Sample, after: Sample {
+      @are_neighbours(before, after, time) and is_interpolated(pose, before, after, time)
+    }
+  }
+
   interpolate(try @at_or_before(time), try @at_or_after(time), time)
 }
 
+pub spec fn is_interpolated(pose: Pose, before: Sample, after: Sample, time: Int) -> Bool {
+  before.time <= time <= after.time
+    and interpolate(before, after, time) returns _
+    and pose == interpolate(before, after, time)
+}
+
 fn interpolate(before: Sample, after: Sample, time: Int) -> Pose {
-  if before.time == after.time { return before.orientation.pose() }
-  fraction = F64(time - before.time) / F64(after.time - before.time)
+  require before.time <= time <= after.time
+  claim if time == before.time { result == before.orientation.pose() }
+  claim if time > before.time {
+    fraction = fraction_of(time - before.time, after.time - before.time)
+    result == before.orientation.toward(after.orientation, fraction).pose()
+  }
+
+  if time == before.time { return before.orientation.pose() }
+  fraction = fraction_of(time - before.time, after.time - before.time)
   before.orientation.toward(after.orientation, fraction).pose()
+}
+
+// This takes differences of times, since a float can't hold the largest times themselves.
+fn fraction_of(elapsed: Int, span: Int) -> F64 {
+  require 0 < elapsed <= span
+  claim 0.0 <= result <= 1.0
+  claim (result * F64(span) - F64(elapsed)).abs() <= 1e-15 * F64(span)
+
+  F64(elapsed) / F64(span)
 }
