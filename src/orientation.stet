@@ -26,9 +26,45 @@ pub fn Orientation.of(w: F64, x: F64, y: F64, z: F64) -> Orientation? {
 
 // Returns the orientation that's `fraction` of the way to `other`, by the shorter way around.
 pub fn Orientation.toward(self, other: Orientation, fraction: F64) -> Orientation {
+  require 0.0 <= fraction <= 1.0
+  claim if @quaternion == other.quaternion {
+    identical(result, self)
+  } else {
+    result.is_on_shorter_way(self, other)
+  }
+
   // A sensor at rest keeps exactly its pose, or a rounding error could pass for a change.
   if @quaternion == other.quaternion { return self }
-  Orientation { quaternion: @quaternion.slerp(other.quaternion, fraction) }
+
+  // The prover can't follow slerp's sines, so its answer is checked instead.
+  between = Orientation { quaternion: @quaternion.slerp(other.quaternion, fraction) }
+  if not between.is_on_shorter_way(self, other) { panic("slerp takes the shorter way around") }
+  between
+}
+
+// This is far more than slerp's rounding errors, and far less than a pose's last place.
+const tolerance = 1e-12
+
+// The two ways around lead to the two signs of `to`, and the shorter leads to the nearer sign. Only
+// that way stays as close to both of its ends as they are to each other. At half a turn, both do.
+fn Orientation.is_on_shorter_way(self, from: Orientation, to: Orientation) -> Bool {
+  direct = from.distance(to, 1.0)
+  opposite = from.distance(to, -1.0)
+  limit = min(direct, opposite) + tolerance
+  @distance(from, 1.0) <= limit
+    and ((direct <= limit and @distance(to, 1.0) <= limit)
+      or (opposite <= limit and @distance(to, -1.0) <= limit))
+}
+
+// Returns the straight distance between the quaternions, with `other`'s multiplied by `sign`.
+fn Orientation.distance(self, other: Orientation, sign: F64) -> F64 {
+  var squares = 0.0
+  for index in 0..4 {
+    difference = @quaternion.parts[index] - sign * other.quaternion.parts[index]
+    squares += difference * difference
+  }
+
+  squares.sqrt()
 }
 
 pub fn Orientation.pose(self) -> Pose {

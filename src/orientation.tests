@@ -1,3 +1,4 @@
+import random
 import ./helpers { degrees_between, turned }
 
 fn pose_of(w: F64, x: F64, y: F64, z: F64) -> Pose? { Orientation.of(w, x, y, z)?.pose() }
@@ -46,4 +47,38 @@ test "interpolation takes the shorter way at an even speed" (a: [i8; 4], b: [i8;
 test "so it does for a tiny turn, and for nearly half a turn" {
   degrees = each(1e-12, 1e-6, 0.01, 1.0, 3.0, 179.999, 180.001, 359.999999)
   expect_shortest_path(turned(20.0), turned(20.0 + degrees), 0.3)
+}
+
+test "the check accepts the shorter way and no part of the longer, whatever the end's sign" {
+  degrees = each(0.001, 30.0, 150.0, 179.0)
+  start = turned(0.0)
+  end = about_z(degrees + each(0.0, 360.0))
+  flip = each(0.0, 360.0)
+  for step in 1..100 {
+    part = F64(step) / 100.0
+    expect about_z(degrees * part).is_on_shorter_way(start, end)
+    expect not about_z((degrees - 360.0) * part + flip).is_on_shorter_way(start, end)
+  }
+}
+
+// Unlike `turned`, this keeps the quaternion's sign, which flips with each whole turn.
+fn about_z(degrees: F64) -> Orientation {
+  half = degrees.to_radians() / 2.0
+  Orientation { quaternion: space.Quat { parts: [0.0, 0.0, half.sin(), half.cos()] } }
+}
+
+// A wrong alarm from the check would stop the stream, so this tries where rounding is worst.
+test "turns about any axis take the shorter way, however near to none or half a turn" (seed: u32) {
+  var rng = random.new(seed)
+  for digits in 0..20 {
+    [w, x, y, z] = List.filled_by(4, _ => rng.float() - 0.5) else panic("there are four")
+    from = Orientation.of(w, x, y, z) else panic("it isn't zero")
+    for end in [[w, x, y, z], [-w, -x, -y, -z], [-x, w, -z, y]] {
+      near = end.map(part => part + (rng.float() - 0.5) / 10.0.powi(digits))
+      to = Orientation.of(near[0], near[1], near[2], near[3]) else panic("it isn't zero")
+      for fraction in [0.0, 1e-18, rng.float(), 1.0 - 1e-16, 1.0] {
+        expect_shortest_path(from, to, fraction)
+      }
+    }
+  }
 }
