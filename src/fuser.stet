@@ -39,7 +39,7 @@ pub type Fuser {
 // True if there's a sample on each side of `time`, and once `now` has passed, any sample that would
 // be a nearer neighbour, or would replace one, has broken its promise.
 pub spec fn Feed.is_certain(self, time: Int, now: Int) -> Bool {
-  (any before: Int { @track.has(before) and before <= time }) and any after: Int {
+  @track.has_by(time) and any after: Int {
     @track.has(after) and time <= after and after + @lateness.micros() <= now
   }
 }
@@ -65,6 +65,10 @@ pub fn Fuser.new(rate: Rate, promises: [Lateness]) -> Fuser {
 }
 
 pub fn Fuser.has_started(self) -> Bool { @first_tick < @next_tick }
+
+pub spec fn Fuser.is_certain(self, tick: Int, now: Int) -> Bool {
+  every feed in @feeds { feed.is_certain(tick_time(@rate, tick), now) }
+}
 
 // Says that everything which arrives before `time` has been received.
 pub fn Fuser.wait_until(edit self, time: Int) {
@@ -209,14 +213,20 @@ pub fn Fuser.emit(edit self) -> Frame? {
 
   // It's certain for every sensor by the time that it's stamped with, and that time has passed.
   claim if result is some(frame) {
-    frame.emitted_at < @clock
-      and every feed in @feeds { feed.is_certain(frame.time, frame.emitted_at) }
+    frame.emitted_at < @clock and @is_certain(frame.tick, frame.emitted_at)
   }
 
-  // Once the stream has started, a tick that's certain isn't held back.
-  claim if result is none and @has_started() and @last_arrival < @clock {
-    any feed in @feeds {
-      not feed.is_certain(tick_time(@rate, @next_tick), @clock - 1)
+  // The stream starts at the first tick that's certain.
+  claim if result is some(frame) and not (old self).has_started() {
+    every tick: Int { tick >= frame.tick or not @is_certain(tick, @clock - 1) }
+  }
+
+  // A tick that's certain isn't held back, even if it would be the first.
+  claim if result is none and @last_arrival < @clock {
+    if @has_started() {
+      not @is_certain(@next_tick, @clock - 1)
+    } else {
+      every tick: Int { not @is_certain(tick, @clock - 1) }
     }
   }
 
@@ -241,6 +251,11 @@ pub fn Fuser.emit(edit self) -> Frame? {
 
 // Returns the first tick that has a sample of every sensor at or before it, going by those so far.
 fn Fuser.earliest_tick(self) -> Int? {
+  claim every tick: Int {
+    (result is some(earliest) and earliest <= tick)
+      == every feed in @feeds { feed.track.has_by(tick_time(@rate, tick)) }
+  }
+
   var start = -ticks.max_time
   for feed in @feeds {
     first = try feed.track.at_or_after(-ticks.max_time)

@@ -14,6 +14,11 @@ pub type Track { samples: sorted.SortedMap<Int, Orientation> }
 
 pub spec fn Track.has(self, time: Int) -> Bool { @samples.has(time) }
 
+// True if there's a sample at or before `time`.
+pub spec fn Track.has_by(self, time: Int) -> Bool {
+  any before: Int { @has(before) and before <= time }
+}
+
 pub spec fn Track.holds(self, sample: Sample) -> Bool {
   identical(@samples.value_of(sample.time), some(sample.orientation))
 }
@@ -42,12 +47,31 @@ pub fn Track.add(edit self, sample: Sample) {
   // It changes no pose that another sample shields from it.
   claim every time: Int {
     if (old self).shields(time, sample.time) { @pose_at(time) == (old self).pose_at(time) }
+  } by {
+    shielded_pose_stays(old self, self, sample.time, time)
   }
 
   _ = @samples.put(sample.time, sample.orientation)
 }
 
+proof fn shielded_pose_stays(earlier: Track, later: Track, newcomer: Int, time: Int) {
+  require earlier.shields(time, newcomer)
+  require every other: Int { other == newcomer or later.has(other) == earlier.has(other) }
+  require every other: Sample {
+    other.time == newcomer or later.holds(other) == earlier.holds(other)
+  }
+
+  claim later.pose_at(time) == earlier.pose_at(time)
+
+  // A pose depends only on the two neighbours.
+  prove later.at_or_before(time)?.time == earlier.at_or_before(time)?.time
+  prove later.at_or_after(time)?.time == earlier.at_or_after(time)?.time
+  prove identical(later.at_or_before(time), earlier.at_or_before(time))
+  prove identical(later.at_or_after(time), earlier.at_or_after(time))
+}
+
 pub fn Track.at_or_before(self, time: Int) -> Sample? {
+  claim never panics
   claim if result is some(sample) { sample.time <= time and @has(sample.time) and @holds(sample) }
   claim every other: Int {
     if other <= time and @has(other) { result is some(sample) and other <= sample.time }
@@ -55,10 +79,12 @@ pub fn Track.at_or_before(self, time: Int) -> Sample? {
 
   var earlier = @samples.iter().at_most(time).descending()
   entry = try earlier.next()
+  prove @samples.has(entry.key)
   Sample { time: entry.key, orientation: entry.value }
 }
 
 pub fn Track.at_or_after(self, time: Int) -> Sample? {
+  claim never panics
   claim if result is some(sample) { sample.time >= time and @has(sample.time) and @holds(sample) }
   claim every other: Int {
     if other >= time and @has(other) { result is some(sample) and other >= sample.time }
@@ -66,6 +92,7 @@ pub fn Track.at_or_after(self, time: Int) -> Sample? {
 
   var later = @samples.iter().at_least(time)
   entry = try later.next()
+  prove @samples.has(entry.key)
   Sample { time: entry.key, orientation: entry.value }
 }
 
@@ -78,10 +105,7 @@ pub spec fn Track.are_neighbours(self, before: Sample, after: Sample, time: Int)
 
 // Returns none unless there's a sample on each side. One at `time` itself counts for both.
 pub fn Track.pose_at(self, time: Int) -> Pose? {
-  claim (result is not none)
-    == ((any before: Int { @has(before) and before <= time })
-      and any after: Int { @has(after) and time <= after })
-
+  claim (result is not none) == (@has_by(time) and any after: Int { @has(after) and time <= after })
   claim if result is some(pose) {
     any before: Sample, after: Sample {
       @are_neighbours(before, after, time) and is_interpolated(pose, before, after, time)
