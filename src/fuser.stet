@@ -22,13 +22,13 @@ pub type Fuser {
   pub readonly feeds: List<Feed>,
   // Nothing more can arrive before this time, though it still can at this time.
   pub readonly clock: Int = -ticks.max_time,
-  last_arrival: Int = -ticks.max_time,
+  pub readonly last_arrival: Int = -ticks.max_time,
   // The ticks in first_tick..next_tick have been emitted.
   pub readonly first_tick: Int = 0,
   pub readonly next_tick: Int = 0,
   revisions_by_tick: Map<Int, Int> = Map(),
 }
-  claim @feeds.size > 0 and @first_tick <= @next_tick
+  claim @feeds.size > 0 and @first_tick <= @next_tick and @last_arrival <= @clock
   claim every tick, _ in @revisions_by_tick { @first_tick <= tick < @next_tick }
 
   // Every tick that has been emitted is certain.
@@ -91,7 +91,7 @@ pub fn is_late(time: Time, lateness: Lateness, now: Int) -> Bool {
 // changes.
 pub fn Fuser.receive(edit self, sensor: Size, sample: Sample) -> List<Revision> {
   require sensor < @feeds.size
-  claim @rate == old @rate and @clock == old @clock
+  claim @rate == old @rate and @clock == old @clock and @last_arrival == @clock
   claim @first_tick == old @first_tick and @next_tick == old @next_tick
   claim @feeds.size == old @feeds.size and @feeds[sensor].track.holds(sample)
   claim @feeds[sensor].lateness == old @feeds[sensor].lateness
@@ -104,6 +104,9 @@ pub fn Fuser.receive(edit self, sensor: Size, sample: Sample) -> List<Revision> 
     other.time == sample.time
       or @feeds[sensor].track.holds(other) == (old self).feeds[sensor].track.holds(other)
   }
+
+  // A revision is stamped with its sample's arrival.
+  claim every revision in result { revision.emitted_at == @clock }
 
   // A revision names an emitted tick, and carries its next number.
   claim every revision in result {
@@ -196,6 +199,7 @@ fn Fuser.ticks_in_reach(self, sensor: Size, time: Time) -> (Int, Int) {
 pub fn Fuser.emit(edit self) -> Frame? {
   claim if result is none { identical(self, old self) }
   claim identical(@feeds, old @feeds) and @rate == old @rate and @clock == old @clock
+  claim @last_arrival == old @last_arrival
 
   claim every tick: Int { @revision_count(tick) == (old self).revision_count(tick) }
   claim if result is some(frame) { @revision_count(frame.tick) == 0 }
@@ -215,6 +219,15 @@ pub fn Fuser.emit(edit self) -> Frame? {
   claim if result is some(frame) {
     frame.emitted_at < @clock and @is_certain(frame.tick, frame.emitted_at)
   }
+
+  // The stamp isn't before the arrival of any sample that it could use, and is no later than it has
+  // to be.
+  claim if result is some(frame) {
+    frame.emitted_at == @last_arrival
+      or (frame.emitted_at > @last_arrival and not @is_certain(frame.tick, frame.emitted_at - 1))
+  }
+
+  claim if result is some(frame) { is_last_to_be_certain(@feeds, frame.waited_for, frame.time) }
 
   // The stream starts at the first tick that's certain.
   claim if result is some(frame) and not (old self).has_started() {
@@ -265,6 +278,14 @@ fn Fuser.earliest_tick(self) -> Int? {
   ticks.first_from(@rate, start)
 }
 
+spec fn is_last_to_be_certain(feeds: [Feed], sensor: Size, time: Int) -> Bool {
+  sensor < feeds.size and every now: Int {
+    if feeds[sensor].is_certain(time, now) {
+      every feed in feeds { feed.is_certain(time, now) }
+    }
+  }
+}
+
 // Returns the sensor whose neighbours of `time` are the last to become certain, and when they do.
 // Returns none unless that's before `clock`.
 fn last_to_be_certain(feeds: [Feed], time: Int, clock: Int) -> (Size, Int)? {
@@ -273,12 +294,25 @@ fn last_to_be_certain(feeds: [Feed], time: Int, clock: Int) -> (Size, Int)? {
     from < clock and every feed in feeds { feed.is_certain(time, from) }
   }
 
+  claim if result is some((sensor, from)) {
+    is_last_to_be_certain(feeds, sensor, time) and not feeds[sensor].is_certain(time, from - 1)
+  }
+
   claim if result is none {
     any feed in feeds { not feed.is_certain(time, clock - 1) }
   }
 
   var last: Size = 0, latest = Int.min_value()
   for sensor, feed in feeds {
+    invariant last < feeds.size
+    invariant if sensor == 0 {
+      latest == Int.min_value()
+    } else {
+      feeds[last].certain_from(time) == latest
+    }
+
+    invariant every earlier in feeds[..sensor] { earlier.is_certain(time, latest) }
+
     from = try feed.certain_from(time)
     if from >= clock { return none }
     if from > latest {
