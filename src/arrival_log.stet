@@ -1,7 +1,7 @@
 // Reads a log of arrivals from CSV.
 import csv
 import ./orientation { Orientation }
-import ./replay { Arrival, Sensor }
+import ./replay { Arrival, Sensor, is_log_of }
 import ./ticks { Time }
 import ./track { Sample }
 
@@ -21,12 +21,20 @@ pub Problem is Shown {
 
 // Returns the arrivals in order of arrival time. Those that tie stay in the order of their lines.
 pub fn read(text: Str, sensors: [Sensor]) -> List<Arrival> {
+  claim if succeeds { is_log_of(result, sensors) }
+
   var positions = Map<Text, Size>()
-  for position, sensor in sensors { positions[sensor.name] = position }
+  for position, sensor in sensors {
+    invariant every _, known in positions { known < sensors.size }
+
+    positions[sensor.name] = position
+  }
 
   var reader = csv.named_reader(text, ','), arrivals = List<Arrival>()
   reader.rename_columns(name => name.trim())
   while reader.next() {
+    invariant every arrival in arrivals { arrival.sensor < sensors.size }
+
     row = reader.decode<Row>(csv.RecordOptions { trim_cells: true })
     sensor = positions.get(row.sensor) else fail Problem.unknown_sensor(reader.line, row.sensor)
     orientation =

@@ -12,8 +12,18 @@ pub fn Arrival.is_late(self, sensor: Sensor) -> Bool { is_late(@sample.time, sen
 
 pub type Event = emitted(Frame) | revised(Revision)
 
-// Passes each event to `handle` as it happens. `arrivals` has to be in order of arrival.
+// True if the arrivals are in order of arrival, and each is from one of the sensors.
+pub spec fn is_log_of(arrivals: [Arrival], sensors: [Sensor]) -> Bool {
+  (every arrival in arrivals { arrival.sensor < sensors.size })
+    and every later in 0..arrivals.size {
+      every earlier in 0..later { arrivals[earlier].at <= arrivals[later].at }
+    }
+}
+
+// Passes each event to `handle` as it happens.
 pub fn replay<E>(rate: Rate, sensors: [Sensor], arrivals: [Arrival], handle: fn(Event) fails E) {
+  proved require sensors.size > 0 and is_log_of(arrivals, sensors)
+
   var fuser = Fuser.new(rate, sensors.map(sensor => sensor.lateness))
   for arrival in arrivals {
     emit_before(edit fuser, arrival.at, handle)
