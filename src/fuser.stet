@@ -60,6 +60,9 @@ pub fn Fuser.new(rate: Rate, promises: [Lateness]) -> Fuser {
   require promises.size > 0
   claim not result.has_started()
   claim result.rate == rate and result.feeds.map(feed => feed.lateness) == promises
+  claim every feed in result.feeds {
+    every time: Int { not feed.track.has(time) }
+  }
 
   Fuser { rate, feeds: promises.map(lateness => Feed { lateness, track: Track.new() }) }
 }
@@ -100,6 +103,11 @@ pub fn Fuser.receive(edit self, sensor: Size, sample: Sample) -> List<Revision> 
   }
 
   // The sensor's other samples stay as they were.
+  claim every time: Int {
+    @feeds[sensor].track.has(time)
+      == (time == sample.time or (old self).feeds[sensor].track.has(time))
+  }
+
   claim every other: Sample {
     other.time == sample.time
       or @feeds[sensor].track.holds(other) == (old self).feeds[sensor].track.holds(other)

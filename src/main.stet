@@ -77,7 +77,7 @@ fn run(options: Options) {
   var summary = Summary.new(), finality = Finality.new(timeline.max_columns)
   io.save_or_print(options.out?.path(), add => {
     add(pose_stream.header)
-    replay.replay(options.rate, sensors, arrivals, event => {
+    _ = replay.replay(options.rate, sensors, arrivals, event => {
       summary.add(event)
       finality.add(event)
       add(pose_stream.rows(event, sensors))

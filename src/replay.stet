@@ -1,6 +1,9 @@
 // Plays a log of arrivals to a fuser, as if they were coming in live.
-import ./fuser { Frame, Fuser, Lateness, Revision, is_late }
-import ./ticks { Rate, Time }
+part proofs/replay
+
+import ./fuser { Feed, Frame, Fuser, Lateness, Revision, is_late }
+import ./stream { Stream }
+import ./ticks { Rate, Time, tick_time }
 import ./track { Sample }
 
 pub data Sensor { name: Text, lateness: Lateness }
@@ -20,21 +23,86 @@ pub spec fn is_log_of(arrivals: [Arrival], sensors: [Sensor]) -> Bool {
     }
 }
 
-// Passes each event to `handle` as it happens.
-pub fn replay<E>(rate: Rate, sensors: [Sensor], arrivals: [Arrival], handle: fn(Event) fails E) {
+// Passes each event to `handle` as it happens, by way of a Stream, which holds it to the rules.
+pub fn replay<E>(
+  rate: Rate,
+  sensors: [Sensor],
+  arrivals: [Arrival],
+  handle: fn(Event) fails E,
+) -> Stream {
   proved require sensors.size > 0 and is_log_of(arrivals, sensors)
+  claim if succeeds { result.rate == rate and result.sensors == sensors }
+
+  // Every arrival is taken in once, and in order.
+  claim if succeeds { identical(result.log, arrivals) }
+
+  // No tick is left out at the end, however long it has to wait.
+  claim if succeeds {
+    every now: Int { result.has_none_due(now) }
+  }
 
   var fuser = Fuser.new(rate, sensors.map(sensor => sensor.lateness))
-  for arrival in arrivals {
-    emit_before(edit fuser, arrival.at, handle)
-    for revision in fuser.receive(arrival.sensor, arrival.sample) { handle(:revised(revision)) }
+  var stream = Stream.new(rate, sensors)
+  for position, arrival in arrivals {
+    invariant is_in_step(fuser, stream)
+    invariant stream.rate == rate
+      and stream.sensors == sensors
+      and identical(stream.log, arrivals[..position])
+
+    emit_before(edit fuser, edit stream, arrival.at, handle)
+    receive(edit fuser, edit stream, arrival, handle)
   }
 
   // The clock runs on after the log ends, so that the last ticks wait out their promises too.
-  emit_before(edit fuser, Int.max_value(), handle)
+  emit_before(edit fuser, edit stream, Int.max_value(), handle)
+  stream
 }
 
-fn emit_before<E>(edit fuser: Fuser, time: Int, handle: fn(Event) fails E) {
+fn emit_before<E>(edit fuser: Fuser, edit stream: Stream, time: Int, handle: fn(Event) fails E) {
+  proved require is_in_step(fuser, stream)
+  claim if succeeds { is_in_step(fuser, stream) and fuser.clock == time }
+  claim if succeeds and fuser.last_arrival < time { stream.has_none_due(time - 1) }
+  claim stream.rate == old stream.rate
+    and stream.sensors == old stream.sensors
+    and identical(stream.log, old stream.log)
+
   fuser.wait_until(time)
-  while fuser.emit() is some(frame) { handle(:emitted(frame)) }
+  while fuser.emit() is some(frame) {
+    invariant is_in_step(fuser, stream) and fuser.clock == time
+
+    proof agree_on_certainty(fuser, stream)
+    proof stamps_never_go_back(fuser, stream, frame)
+    stream.emit(frame, handle)
+  }
+
+  proof agree_on_certainty(fuser, stream)
+}
+
+fn receive<E>(edit fuser: Fuser, edit stream: Stream, arrival: Arrival, handle: fn(Event) fails E) {
+  proved require is_in_step(fuser, stream) and fuser.clock == arrival.at
+  proved require if fuser.last_arrival < arrival.at { stream.has_none_due(arrival.at - 1) }
+  claim if succeeds { is_in_step(fuser, stream) }
+  claim stream.rate == old stream.rate
+    and stream.sensors == old stream.sensors
+    and identical(stream.log, old stream.log + [arrival])
+
+  stream.take_in(arrival)
+  revisions = fuser.receive(arrival.sensor, arrival.sample)
+  for position, revision in revisions {
+    invariant has_same_setup(fuser, stream)
+      and has_same_samples(fuser, stream)
+      and has_same_ticks(fuser, stream)
+      and has_stamps_in_order(fuser, stream)
+    invariant every tick: Int {
+      stream.revision_count(tick)
+        == if revisions[..position].any(done => done.tick == tick) {
+          fuser.revision_count(tick)
+        } else {
+          (old fuser).revision_count(tick)
+        }
+    }
+
+    prove stream.frames[revision.tick - fuser.first_tick].tick == revision.tick
+    stream.revise(revision, handle)
+  }
 }

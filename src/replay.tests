@@ -112,7 +112,7 @@ fn real_stream(kilohertz: Kilohertz, promises: [Promise], log: [Sent]) -> List<(
 
   var stream = List<(Label, Pose)>()
   rate: Rate = ticks.Hertz.units(kilohertz * 1_000_000_000)
-  replay(rate, sensors, arrivals.sorted_by(arrival => arrival.at), event => match event {
+  _ = replay(rate, sensors, arrivals.sorted_by(arrival => arrival.at), event => match event {
     :emitted(Frame { emitted_at, tick, time, poses, .. }) => for sensor, pose in poses {
       stream.push((Label { emitted_at, tick, time, revision: 0, sensor }, pose))
     }
