@@ -96,22 +96,14 @@ pub fn Fuser.receive(edit self, sensor: Size, sample: Sample) -> List<Revision> 
   require sensor < @feeds.size
   claim @rate == old @rate and @clock == old @clock and @last_arrival == @clock
   claim @first_tick == old @first_tick and @next_tick == old @next_tick
-  claim @feeds.size == old @feeds.size and @feeds[sensor].track.holds(sample)
+  claim @feeds.size == old @feeds.size
   claim @feeds[sensor].lateness == old @feeds[sensor].lateness
   claim every other in 0..@feeds.size {
     other == sensor or identical(@feeds[other], old @feeds[other])
   }
 
-  // The sensor's other samples stay as they were.
-  claim every time: Int {
-    @feeds[sensor].track.has(time)
-      == (time == sample.time or (old self).feeds[sensor].track.has(time))
-  }
-
-  claim every other: Sample {
-    other.time == sample.time
-      or @feeds[sensor].track.holds(other) == (old self).feeds[sensor].track.holds(other)
-  }
+  // The sensor has the new sample, and its others stay as they were.
+  claim @feeds[sensor].track.is_with((old self).feeds[sensor].track, sample)
 
   // A revision is stamped with its sample's arrival.
   claim every revision in result { revision.emitted_at == @clock }

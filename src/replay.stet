@@ -2,9 +2,10 @@
 part proofs/replay
 
 import ./fuser { Feed, Frame, Fuser, Lateness, Revision, is_late }
-import ./stream { Stream }
+import ./orientation { Pose }
+import ./stream { Stream, count_for, has_sample, is_current, is_pose_in, latest_pose }
 import ./ticks { Rate, Time, tick_time }
-import ./track { Sample }
+import ./track { Sample, Track }
 
 pub data Sensor { name: Text, lateness: Lateness }
 
@@ -41,6 +42,9 @@ pub fn replay<E>(
     every now: Int { result.has_none_due(now) }
   }
 
+  // The last pose for each tick and sensor is the one that the whole log gives.
+  claim if succeeds { result.is_up_to_date() }
+
   var fuser = Fuser.new(rate, sensors.map(sensor => sensor.lateness))
   var stream = Stream.new(rate, sensors)
   for position, arrival in arrivals {
@@ -55,6 +59,7 @@ pub fn replay<E>(
 
   // The clock runs on after the log ends, so that the last ticks wait out their promises too.
   emit_before(edit fuser, edit stream, Int.max_value(), handle)
+  proof is_up_to_date(fuser.feeds, stream)
   stream
 }
 
@@ -72,6 +77,13 @@ fn emit_before<E>(edit fuser: Fuser, edit stream: Stream, time: Int, handle: fn(
 
     proof agree_on_certainty(fuser, stream)
     proof stamps_never_go_back(fuser, stream, frame)
+    prove every sensor, pose in frame.poses {
+      is_pose_in(stream.log, sensor, frame.time, pose)
+    } by {
+      agree_on_a_pose(fuser.feeds, stream.log, sensor, frame.time, pose)
+    }
+
+    proof poses_after_tick(fuser.feeds, stream.frames, stream.revisions, frame)
     stream.emit(frame, handle)
   }
 
@@ -86,15 +98,22 @@ fn receive<E>(edit fuser: Fuser, edit stream: Stream, arrival: Arrival, handle: 
     and stream.sensors == old stream.sensors
     and identical(stream.log, old stream.log + [arrival])
 
+  proof is_up_to_date(fuser.feeds, stream)
   stream.take_in(arrival)
   revisions = fuser.receive(arrival.sensor, arrival.sample)
+  proof samples_after_arrival(old fuser.feeds, fuser.feeds, old stream.log, arrival)
+  proof poses_after_revisions(
+    old fuser.feeds,
+    fuser.feeds,
+    arrival.sensor,
+    stream.frames,
+    stream.revisions,
+    revisions,
+  )
   for position, revision in revisions {
-    invariant has_same_setup(fuser, stream)
-      and has_same_samples(fuser, stream)
-      and has_same_ticks(fuser, stream)
-      and has_stamps_in_order(fuser, stream)
+    invariant stream.revisions == old stream.revisions + revisions[..position]
     invariant every tick: Int {
-      stream.revision_count(tick)
+      count_for(tick, stream.revisions)
         == if revisions[..position].any(done => done.tick == tick) {
           fuser.revision_count(tick)
         } else {
@@ -102,7 +121,15 @@ fn receive<E>(edit fuser: Fuser, edit stream: Stream, arrival: Arrival, handle: 
         }
     }
 
-    prove stream.frames[revision.tick - fuser.first_tick].tick == revision.tick
+    proof agree_on_a_pose(fuser.feeds, stream.log, arrival.sensor, revision.time, revision.pose)
+    proof is_a_change(
+      old fuser.feeds,
+      stream.frames,
+      old stream.revisions,
+      revisions[..position],
+      revision.tick - fuser.first_tick,
+      revision,
+    )
     stream.revise(revision, handle)
   }
 }

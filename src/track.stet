@@ -30,6 +30,15 @@ pub spec fn Track.shields(self, time: Int, newcomer: Int) -> Bool {
   }
 }
 
+// True if this is `earlier` with `sample` added, in place of any that has the same time.
+pub spec fn Track.is_with(self, earlier: Track, sample: Sample) -> Bool {
+  @holds(sample)
+    and (every time: Int { @has(time) == (time == sample.time or earlier.has(time)) })
+    and every other: Sample {
+      other.time == sample.time or @holds(other) == earlier.holds(other)
+    }
+}
+
 pub fn Track.new() -> Track {
   claim every time: Int { not result.has(time) }
 
@@ -38,11 +47,7 @@ pub fn Track.new() -> Track {
 
 // Replaces any sample that has the same time.
 pub fn Track.add(edit self, sample: Sample) {
-  claim @holds(sample)
-  claim every time: Int { @has(time) == (time == sample.time or (old self).has(time)) }
-  claim every other: Sample {
-    other.time == sample.time or @holds(other) == (old self).holds(other)
-  }
+  claim @is_with(old self, sample)
 
   // It changes no pose that another sample shields from it.
   claim every time: Int {

@@ -3,10 +3,11 @@ part of replay
 
 spec fn is_in_step(fuser: Fuser, stream: Stream) -> Bool {
   has_same_setup(fuser, stream)
-    and has_same_ticks(fuser, stream)
+    and has_same_ticks(fuser, stream.frames)
     and has_stamps_in_order(fuser, stream)
-    and has_same_samples(fuser, stream)
-    and has_same_revisions(fuser, stream)
+    and has_same_samples(fuser.feeds, stream.log)
+    and has_same_revisions(fuser, stream.revisions)
+    and has_same_poses(fuser.feeds, stream.frames, stream.revisions)
 }
 
 spec fn has_same_setup(fuser: Fuser, stream: Stream) -> Bool {
@@ -17,36 +18,48 @@ spec fn has_same_setup(fuser: Fuser, stream: Stream) -> Bool {
     }
 }
 
-spec fn has_same_samples(fuser: Fuser, stream: Stream) -> Bool {
-  fuser.last_arrival == (stream.log.last()?.at else -ticks.max_time)
-    and every sensor, feed in fuser.feeds {
-      every time: Int {
-        feed.track.has(time) == stream.has_sample(sensor, time, time)
-      }
-    }
-}
-
-spec fn has_same_ticks(fuser: Fuser, stream: Stream) -> Bool {
-  stream.frames.size == fuser.next_tick - fuser.first_tick
-    and every position, frame in stream.frames {
-      frame.tick == fuser.first_tick + position and frame.time == tick_time(fuser.rate, frame.tick)
-    }
-}
-
-spec fn has_same_revisions(fuser: Fuser, stream: Stream) -> Bool {
-  every tick: Int { fuser.revision_count(tick) == stream.revision_count(tick) }
+spec fn has_same_ticks(fuser: Fuser, frames: [Frame]) -> Bool {
+  frames.size == fuser.next_tick - fuser.first_tick and every position, frame in frames {
+    frame.tick == fuser.first_tick + position and frame.time == tick_time(fuser.rate, frame.tick)
+  }
 }
 
 // A tick that was stamped after the last arrival came out as soon as it was certain. A later tick
 // can't be certain any sooner.
 spec fn has_stamps_in_order(fuser: Fuser, stream: Stream) -> Bool {
-  (every arrival in stream.log { arrival.at <= fuser.last_arrival })
+  fuser.last_arrival == (stream.log.last()?.at else -ticks.max_time)
+    and (every arrival in stream.log { arrival.at <= fuser.last_arrival })
     and (every revision in stream.revisions { revision.emitted_at <= fuser.last_arrival })
     and every frame in stream.frames {
       frame.emitted_at < fuser.clock
         and (frame.emitted_at <= fuser.last_arrival
           or not fuser.is_certain(frame.tick, frame.emitted_at - 1))
     }
+}
+
+spec fn has_same_samples(feeds: [Feed], log: [Arrival]) -> Bool {
+  opaque
+  every sensor, feed in feeds { is_track_of(feed.track, log, sensor) }
+}
+
+spec fn is_track_of(track: Track, log: [Arrival], sensor: Int) -> Bool {
+  (every time: Int { track.has(time) == has_sample(log, sensor, time, time) })
+    and every sample: Sample {
+      if track.holds(sample) { is_current(log, sensor, sample) }
+    }
+}
+
+spec fn has_same_revisions(fuser: Fuser, revisions: [Revision]) -> Bool {
+  every tick: Int { fuser.revision_count(tick) == count_for(tick, revisions) }
+}
+
+spec fn has_same_poses(feeds: [Feed], frames: [Frame], revisions: [Revision]) -> Bool {
+  opaque
+  every frame in frames {
+    every sensor, feed in feeds {
+      latest_pose(frame, sensor, revisions) is some(pose) and feed.track.pose_at(frame.time) == pose
+    }
+  }
 }
 
 proof fn stamps_never_go_back(fuser: Fuser, stream: Stream, next: Frame) {
@@ -65,30 +78,157 @@ proof fn stamps_never_go_back(fuser: Fuser, stream: Stream, next: Frame) {
 }
 
 proof fn agree_on_certainty(fuser: Fuser, stream: Stream) {
-  require has_same_setup(fuser, stream), has_same_samples(fuser, stream)
+  require has_same_setup(fuser, stream), has_same_samples(fuser.feeds, stream.log)
   claim every tick: Int, now: Int {
     fuser.is_certain(tick, now) == stream.is_certain(tick, now)
   } by {
+    spec time = tick_time(fuser.rate, tick)
     prove every sensor, feed in fuser.feeds {
-      feed.is_certain(tick_time(fuser.rate, tick), now)
-        == (stream.has_sample(sensor, -ticks.max_time, tick_time(fuser.rate, tick))
-          and stream.has_sample(sensor, tick_time(fuser.rate, tick), now - feed.lateness.micros()))
+      feed.is_certain(time, now)
+        == (has_sample(stream.log, sensor, -ticks.max_time, time)
+          and has_sample(stream.log, sensor, time, now - feed.lateness.micros()))
     } by {
-      agree_on_a_sensor(feed, stream, sensor, tick_time(fuser.rate, tick), now)
+      track_has_every_sample(fuser.feeds, stream.log, sensor)
     }
   }
 }
 
-proof fn agree_on_a_sensor(feed: Feed, stream: Stream, sensor: Int, time: Int, now: Int) {
-  require every other: Int {
-    feed.track.has(other) == stream.has_sample(sensor, other, other)
+proof fn track_has_every_sample(feeds: [Feed], log: [Arrival], sensor: Int) {
+  require has_same_samples(feeds, log), 0 <= sensor < feeds.size
+  claim is_track_of(feeds[sensor].track, log, sensor)
+  claim every arrival in log {
+    arrival.sensor != sensor or feeds[sensor].track.has(arrival.sample.time)
+  }
+}
+
+proof fn agree_on_a_pose(feeds: [Feed], log: [Arrival], sensor: Int, time: Int, pose: Pose) {
+  require has_same_samples(feeds, log), 0 <= sensor < feeds.size
+  require feeds[sensor].track.pose_at(time) == pose
+  claim is_pose_in(log, sensor, time, pose)
+
+  track_has_every_sample(feeds, log, sensor)
+}
+
+proof fn is_up_to_date(feeds: [Feed], stream: Stream) {
+  require feeds.size == stream.sensors.size, has_same_samples(feeds, stream.log)
+  require has_same_poses(feeds, stream.frames, stream.revisions)
+  claim stream.is_up_to_date()
+
+  prove every frame in stream.frames {
+    every sensor in 0..feeds.size {
+      latest_pose(frame, sensor, stream.revisions) is some(pose)
+        and is_pose_in(stream.log, sensor, frame.time, pose)
+    }
+  } by {
+    if latest_pose(frame, sensor, stream.revisions) is some(pose) {
+      agree_on_a_pose(feeds, stream.log, sensor, frame.time, pose)
+    }
+  }
+}
+
+proof fn poses_after_tick(feeds: [Feed], frames: [Frame], revisions: [Revision], next: Frame) {
+  require has_same_poses(feeds, frames, revisions), count_for(next.tick, revisions) == 0
+  require next.poses.size == feeds.size
+  require every sensor, feed in feeds { feed.track.pose_at(next.time) == next.poses[sensor] }
+  claim has_same_poses(feeds, frames + [next], revisions)
+
+  prove every sensor in 0..feeds.size {
+    latest_pose(next, sensor, revisions) == next.poses[sensor]
+  } by {
+    others_leave_it_alone(next, sensor, [], revisions)
+  }
+}
+
+proof fn others_leave_it_alone(frame: Frame, sensor: Int, earlier: [Revision], later: [Revision]) {
+  require every revision in later { revision.tick != frame.tick or revision.sensor != sensor }
+  claim latest_pose(frame, sensor, earlier + later) == latest_pose(frame, sensor, earlier)
+
+  if later.size > 0 {
+    others_leave_it_alone(frame, sensor, earlier, later[..later.size - 1])
+  }
+}
+
+proof fn samples_after_arrival(earlier: [Feed], later: [Feed], log: [Arrival], arrival: Arrival) {
+  require has_same_samples(earlier, log), is_same_but(earlier, later, arrival.sensor)
+  require later[arrival.sensor].track.is_with(earlier[arrival.sensor].track, arrival.sample)
+  claim has_same_samples(later, log + [arrival])
+
+  prove every sensor, feed in later { is_track_of(feed.track, log + [arrival], sensor) } by {
+    prove is_track_of(earlier[sensor].track, log, sensor)
+  }
+}
+
+spec fn is_same_but(earlier: [Feed], later: [Feed], sensor: Int) -> Bool {
+  later.size == earlier.size
+    and 0 <= sensor < later.size
+    and every other in 0..later.size { other == sensor or identical(later[other], earlier[other]) }
+}
+
+proof fn poses_after_revisions(
+  earlier: [Feed],
+  later: [Feed],
+  sensor: Int,
+  frames: [Frame],
+  past: [Revision],
+  batch: [Revision],
+) {
+  require has_same_poses(earlier, frames, past), is_same_but(earlier, later, sensor)
+  require every revision in batch { revision.sensor == sensor }
+  require every frame in frames {
+    every revision in batch {
+      revision.tick != frame.tick or later[sensor].track.pose_at(frame.time) == revision.pose
+    }
   }
 
-  claim feed.is_certain(time, now)
-    == (stream.has_sample(sensor, -ticks.max_time, time)
-      and stream.has_sample(sensor, time, now - feed.lateness.micros()))
-
-  prove every arrival in stream.log {
-    arrival.sensor != sensor or feed.track.has(arrival.sample.time)
+  require every frame in frames {
+    batch.any(revision => revision.tick == frame.tick)
+      or later[sensor].track.pose_at(frame.time) == earlier[sensor].track.pose_at(frame.time)
   }
+
+  claim has_same_poses(later, frames, past + batch)
+
+  prove every frame in frames {
+    every other, feed in later {
+      latest_pose(frame, other, past + batch) is some(pose)
+        and feed.track.pose_at(frame.time) == pose
+    }
+  } by {
+    prove latest_pose(frame, other, past) is some(pose)
+      and earlier[other].track.pose_at(frame.time) == pose
+    if other == sensor and batch.any(revision => revision.tick == frame.tick) {
+      latest_is_revised(frame, sensor, past, batch)
+    } else {
+      others_leave_it_alone(frame, other, past, batch)
+    }
+  }
+}
+
+proof fn latest_is_revised(frame: Frame, sensor: Int, earlier: [Revision], later: [Revision]) {
+  require any revision in later { revision.tick == frame.tick and revision.sensor == sensor }
+  claim any revision in later {
+    revision.tick == frame.tick and latest_pose(frame, sensor, earlier + later) == revision.pose
+  }
+
+  last = later[later.size - 1]
+  if last.tick != frame.tick or last.sensor != sensor {
+    latest_is_revised(frame, sensor, earlier, later[..later.size - 1])
+  }
+}
+
+proof fn is_a_change(
+  feeds: [Feed],
+  frames: [Frame],
+  past: [Revision],
+  done: [Revision],
+  position: Int,
+  revision: Revision,
+) {
+  require has_same_poses(feeds, frames, past),
+    0 <= position < frames.size,
+    revision.sensor < feeds.size
+  require every each in done { each.tick != frames[position].tick }
+  require feeds[revision.sensor].track.pose_at(frames[position].time) != revision.pose
+  claim latest_pose(frames[position], revision.sensor, past + done) != revision.pose
+
+  others_leave_it_alone(frames[position], revision.sensor, past, done)
 }
