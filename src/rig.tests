@@ -1,0 +1,217 @@
+// Runs the real main on logs like a real rig's, and compares all that it prints with a slow model
+// of SPEC.md. The sensors turn about any axis, the clocks are far from 0, and the rates are uneven.
+import random
+import server/scenarios { run_command }
+import ./main
+
+// The parts are w, x, y and z.
+type Quaternion = [F64; 4]
+
+fn dot(a: Quaternion, b: Quaternion) -> F64 {
+  a[0] * b[0] + a[1] * b[1] + a[2] * b[2] + a[3] * b[3]
+}
+
+fn times(a: Quaternion, b: Quaternion) -> Quaternion {
+  [w, x, y, z] = a
+  [dot([w, -x, -y, -z], b), dot([x, w, -z, y], b), dot([y, z, w, -x], b), dot([z, -y, x, w], b)]
+}
+
+fn scaled(a: Quaternion, factor: F64) -> Quaternion {
+  [a[0] * factor, a[1] * factor, a[2] * factor, a[3] * factor]
+}
+
+fn unit(a: Quaternion) -> Quaternion { scaled(a, 1.0 / dot(a, a).sqrt()) }
+
+// Finds the axis and the angle of the turn, and takes a part of that angle.
+fn part_way(from: Quaternion, to: Quaternion, fraction: F64) -> Quaternion {
+  [w, x, y, z] = times([from[0], -from[1], -from[2], -from[3]], to)
+  sine = (x * x + y * y + z * z).sqrt()
+  if sine == 0.0 { return from }
+  degrees = 2.0 * sine.atan2(w).to_degrees()
+  shorter = if degrees > 180.0 { degrees - 360.0 } else { degrees }
+  half = (shorter * fraction / 2.0).to_radians()
+  factor = half.sin() / sine
+  times(from, [half.cos(), x * factor, y * factor, z * factor])
+}
+
+// True if the two would print the same, but for their last place.
+fn is_same_rotation(a: Quaternion, b: Quaternion) -> Bool {
+  [1.0, -1.0].any(sign => [0, 1, 2, 3].all(part => (a[part] - sign * b[part]).abs() < 1e-9))
+}
+
+data Line { arrival: Int, sensor: Size, event: Int, quaternion: Quaternion }
+
+// `origin` is a few ticks before any sample.
+data Rig { microhertz: Int, origin: Int, promises: List<Int>, lines: List<Line> }
+
+data Row { emitted_at: Int, tick: Int, revision: Int, sensor: Size, pose: Quaternion }
+
+const trillion = 1_000_000_000_000
+
+fn Rig.time_of(self, tick: Int) -> Int { Int((i128(tick) * trillion).floor_div(@microhertz)) }
+
+// `arrived` is in order of arrival, so a sample's correction comes after it.
+fn neighbours(arrived: [Line], sensor: Size, time: Int) -> (Line, Line)? {
+  own = arrived.filter(line => line.sensor == sensor)
+  before = try own.map(line => line.event).filter(event => event <= time).max()
+  after = try own.map(line => line.event).filter(event => event >= time).min()
+  (
+    try own.last_where(line => line.event == before),
+    try own.last_where(line => line.event == after),
+  )
+}
+
+fn Rig.is_certain(self, arrived: [Line], sensor: Size, tick: Int, now: Int) -> Bool {
+  neighbours(arrived, sensor, @time_of(tick)) is some((_, after))
+    and after.event + @promises[sensor] <= now
+}
+
+fn Rig.pose(self, arrived: [Line], sensor: Size, tick: Int) -> Quaternion {
+  time = @time_of(tick)
+  (before, after) = neighbours(arrived, sensor, time) else panic("the tick is certain")
+  fraction = F64(time - before.event) / F64(max(after.event - before.event, 1))
+  part_way(unit(before.quaternion), unit(after.quaternion), fraction)
+}
+
+// Visits each moment at which a sample arrives or a promise runs out.
+fn Rig.modelled_rows(self) -> List<Row> {
+  deadlines = @lines.map(line => line.event + @promises[line.sensor])
+  moments = Set.of(deadlines + @lines.map(line => line.arrival)).keys().sorted()
+  start = Int((i128(@origin) * @microhertz).floor_div(trillion))
+  sensors = List.filled_by(@promises.size, sensor => Size(sensor))
+  var arrived = List<Line>(), emitted = List<Int>(), rows = List<Row>()
+  for now in moments {
+    for line in @lines.filter(line => line.arrival == now) {
+      arrived.push(line)
+      for tick in emitted {
+        own = rows.filter(row => row.tick == tick)
+        latest = own.last_where(row => row.sensor == line.sensor) else panic("it was emitted")
+        pose = @pose(arrived, line.sensor, tick)
+        if is_same_rotation(pose, latest.pose) { continue }
+        revision = own.count(row => row.revision > 0) + 1
+        rows.push(Row { emitted_at: now, tick, revision, sensor: line.sensor, pose })
+      }
+    }
+
+    for tick in start..start + 2 * periods {
+      is_next = if emitted.last() is some(last) { tick == last + 1 } else { true }
+      if not (is_next and sensors.all(sensor => @is_certain(arrived, sensor, tick, now))) {
+        continue
+      }
+
+      emitted.push(tick)
+      for sensor in sensors {
+        pose = @pose(arrived, sensor, tick)
+        rows.push(Row { emitted_at: now, tick, revision: 0, sensor, pose })
+      }
+    }
+  }
+
+  rows
+}
+
+// How long a generated log lasts, in ticks.
+const periods = 12
+
+// The lines are in no order. Some repeat an earlier one's arrival, event time or orientation, some
+// are exactly on a tick, and some arrive within a microsecond of their deadline.
+fn generated_rig(edit rng: random.Rng, microhertz: Int, origin: Int) -> Rig {
+  period = trillion / microhertz
+  promises = List.filled_by(1 + rng.below(3), _ => rng.below(3 * period))
+  var rig = Rig { microhertz, origin, promises, lines: [] }
+  for _ in 0..12 * promises.size {
+    sensor = rng.below(promises.size)
+    fresh = Line {
+      arrival: origin + rng.below(2 * periods * period),
+      sensor,
+      event: origin + 2 * period + rng.below(periods * period),
+      quaternion: [rng.float() - 0.5, rng.float() - 0.5, rng.float() - 0.5, rng.float() - 0.5],
+    }
+
+    earlier = rng.choice(rig.lines) else fresh
+    event = match rng.below(6) {
+      0 => earlier.event
+      1 => rig.time_of(Int(i128(fresh.event) * microhertz / trillion))
+      else => fresh.event
+    }
+
+    arrival = match rng.below(8) {
+      0 => fresh.arrival
+      1 | 2 => earlier.arrival
+      3 => event + promises[sensor] + rng.below(3) - 1
+      else => event + rng.below(promises[sensor] + 1)
+    }
+
+    quaternion = if rng.below(4) == 0 { scaled(earlier.quaternion, -2.0) } else { fresh.quaternion }
+    rig.lines.push(Line { arrival, sensor, event, quaternion })
+  }
+
+  rig
+}
+
+fn Rig.log(self) -> Text {
+  lines = @lines.map(
+    Line {
+      arrival,
+      sensor,
+      event,
+      quaternion: [w, x, y, z],
+    } => "{arrival},s{sensor},{event},{w},{x},{y},{z}\n"
+  )
+  "arrival_us,sensor,event_us,w,x,y,z\n" + lines.join("")
+}
+
+fn Rig.options(self) -> Text {
+  var options = "--rate {@microhertz / 1_000_000}.{(@microhertz % 1_000_000).zero_pad(6)}"
+  for sensor, promise in @promises { options.add(" --lateness s{sensor}={promise}us") }
+  options
+}
+
+fn Rig.expect_printed(self, printed: Str, row: Row) {
+  labels = "{row.emitted_at},{row.tick},{@time_of(row.tick)},{row.revision},s{row.sensor},"
+  expect printed.first_bytes(labels.size) == labels
+  parts = printed[labels.size..].split(',').map(part => part.to_float() else panic("it's a number"))
+  [w, x, y, z] = parts else panic("a pose has four parts")
+  expect is_same_rotation([w, x, y, z], row.pose)
+  expect parts.first_where(part => part != 0.0) is some(leading) and leading > 0.0
+}
+
+// Returns the number of revisions.
+fn Rig.expect_same_as_model(self) -> Int {
+  rows = @modelled_rows()
+  result = run_command("- {@options()}", input: @log())
+  expect result.exit_code == 0
+  printed = result.stdout.lines()
+  expect printed.size == 1 + rows.size
+  for position, row in rows { @expect_printed(printed[1 + position], row) }
+  rows.count(row => row.revision > 0)
+}
+
+// In microhertz. The first three are for video, and the others are very slow or fast.
+const rates = [23_976_024, 29_970_000, 60_000_000, 1, 333_333, 999_999_999_999]
+
+// A clock may count from 1970, pass 0, or be near either end of what's allowed.
+const origins = [
+  1_800_000_000_000_000, -100_000, -1_000_000_000_000_000_000, 999_900_000_000_000_000,
+]
+
+test "a rig's stream matches the model" (seed: u32) with scenarios {
+  var rng = random.new(seed)
+  microhertz = rng.choice(rates) else panic("there are rates")
+  origin = rng.choice(origins) else panic("there are origins")
+  rig = generated_rig(edit rng, microhertz, origin)
+  scenarios.run(main.main, autostart: false, () => { _ = rig.expect_same_as_model() })
+}
+
+test "so it does at each rate on each clock, with plenty of revisions" with scenarios {
+  scenarios.run(main.main, autostart: false, () => {
+    var rng = random.new(5), revisions = 0
+    for microhertz in rates {
+      for origin in origins {
+        revisions += generated_rig(edit rng, microhertz, origin).expect_same_as_model()
+      }
+    }
+
+    expect revisions > 100
+  })
+}
