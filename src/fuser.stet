@@ -17,6 +17,10 @@ pub data Frame { tick: Int, time: Int, emitted_at: Int, waited_for: Size, poses:
 // for.
 pub data Revision { tick: Int, time: Int, emitted_at: Int, number: Int, sensor: Size, pose: Pose }
 
+data Span { first: Int, last: Int }
+
+fn Span.has(self, time: Int) -> Bool { @first <= time <= @last }
+
 pub type Fuser {
   pub readonly rate: Rate,
   pub readonly feeds: List<Feed>,
@@ -27,8 +31,11 @@ pub type Fuser {
   pub readonly first_tick: Int = 0,
   pub readonly next_tick: Int = 0,
   revisions_by_tick: Map<Int, Int> = Map(),
+  // For each sensor that had a late sample at `last_arrival`, what was certain for it until then.
+  late_sensors: Map<Size, Span?> = Map(),
 }
   claim @feeds.size > 0 and @first_tick <= @next_tick and @last_arrival <= @clock
+  claim every sensor, _ in @late_sensors { sensor < @feeds.size }
   claim every tick, _ in @revisions_by_tick { @first_tick <= tick < @next_tick }
 
   // Every tick that has been emitted is certain.
@@ -53,6 +60,17 @@ fn Feed.certain_from(self, time: Int) -> Int? {
   _ = try @track.at_or_before(time)
   after = try @track.at_or_after(time)
   after.time + @lateness.micros()
+}
+
+// Returns the event times that are certain once `now` has passed.
+fn Feed.certain_span(self, now: Int) -> Span? {
+  claim every time: Int {
+    @is_certain(time, now) == (result is some(span) and span.has(time))
+  }
+
+  first = try @track.at_or_after(-ticks.max_time)
+  last = try @track.at_or_before(now - @lateness.micros())
+  Span { first: first.time, last: last.time }
 }
 
 // Sensors are known by their positions in `promises`.
@@ -137,6 +155,11 @@ pub fn Fuser.receive(edit self, sensor: Size, sample: Sample) -> List<Revision> 
 
   // A sample that keeps its promise never changes what has been emitted.
   claim if not is_late(sample.time, @feeds[sensor].lateness, @clock) { result.is_empty() }
+
+  if @last_arrival < @clock { @late_sensors.clear() }
+  if is_late(sample.time, @feeds[sensor].lateness, @clock) and not @late_sensors.has(sensor) {
+    @late_sensors[sensor] = @feeds[sensor].certain_span(@clock - 1)
+  }
 
   (from, to) = @ticks_in_reach(sensor, sample.time)
   edit track = @feeds[sensor].track
@@ -227,7 +250,11 @@ pub fn Fuser.emit(edit self) -> Frame? {
       or (frame.emitted_at > @last_arrival and not @is_certain(frame.tick, frame.emitted_at - 1))
   }
 
-  claim if result is some(frame) { is_last_to_be_certain(@feeds, frame.waited_for, frame.time) }
+  claim if result is some(frame) {
+    frame.waited_for < @feeds.size
+      and (frame.emitted_at == @last_arrival
+        or is_last_to_be_certain(@feeds, frame.waited_for, frame.time))
+  }
 
   // The stream starts at the first tick that's certain.
   claim if result is some(frame) and not (old self).has_started() {
@@ -252,14 +279,29 @@ pub fn Fuser.emit(edit self) -> Frame? {
   if @last_arrival >= @clock { return none }
   tick = if @has_started() { @next_tick } else { try @earliest_tick() }
   time = ticks.time_of(@rate, tick)
-  (waited_for, certain_from) = try last_to_be_certain(@feeds, time, @clock)
+  (slowest, certain_from) = try last_to_be_certain(@feeds, time, @clock)
   poses = @feeds.map(feed => feed.track.pose_at(time) else panic("both neighbours are certain"))
 
   if not @has_started() { @first_tick = tick }
   @next_tick = tick + 1
 
   // A late sample can make a tick certain at a time that has already gone by.
+  waited_for = if certain_from < @last_arrival {
+    @late_sensor_for(time) else slowest
+  } else {
+    slowest
+  }
+
   Frame { tick, time, emitted_at: max(certain_from, @last_arrival), waited_for, poses }
+}
+
+// Returns a sensor for which `time` wasn't certain until a late sample came, at `last_arrival`.
+fn Fuser.late_sensor_for(self, time: Int) -> Size? {
+  for sensor, certain in @late_sensors {
+    if not (certain?.has(time) else false) { return sensor }
+  }
+
+  none
 }
 
 // Returns the first tick that has a sample of every sensor at or before it, going by those so far.

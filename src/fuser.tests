@@ -49,6 +49,18 @@ test "a tick waits for the slowest sensor" {
   expect fuser.emit()?.waited_for == 1
 }
 
+test "a tick that a late sample held up waited for that sample's sensor" {
+  var fuser = fuser_with([10us, 500us, 10us])
+  for sensor in 0..3 { fuser.deliver(0, sensor, 0, 0.0) }
+  for sensor in 1..3 { fuser.deliver(200, sensor, 200, 0.0) }
+  expect fuser.ticks_before(9000) == [(0, 500)]
+
+  // These are all late, but only the first sensor's was needed.
+  for sensor in each([0, 1, 2], [2, 1, 0]) { fuser.deliver(9000, sensor, 250, 0.0) }
+  fuser.wait_until(9001)
+  expect fuser.emit()?.waited_for == 0 and fuser.emit()?.waited_for == 0
+}
+
 test "a silent sensor holds up the ticks, and then they all come out in order" {
   var fuser = fuser_with([0us])
   fuser.deliver(0, 0, 0, 0.0)

@@ -13,3 +13,7 @@ pub fn degrees_between(a: Pose, b: Pose) -> F64 {
   sum = pairs.sum(((p, q)) => F64((p + q).units).powi(2)).sqrt()
   4.0 * min(difference, sum).atan2(max(difference, sum)).to_degrees()
 }
+
+pub fn tooltips(svg: Str) -> List<Text> {
+  svg.lines().filter_map(line => "{(try line.cut_text("<title>").1).cut('<').0}")
+}

@@ -1,5 +1,6 @@
 // These tests run the real main on a simulated machine.
 import server/scenarios { CommandResult, read_file, run_command, write_file }
+import ./helpers { tooltips }
 
 const small_log: Str = embed "../examples/small.csv"
 const small_options = "--rate 100 --lateness hip=5ms --lateness knee=15ms"
@@ -53,10 +54,6 @@ test "a sensor with no samples holds up every tick, and the summary shows it" wi
 fn timeline_of(arguments: Str) -> Text {
   expect run_command("{arguments} --timeline t.svg").exit_code == 0
   read_file("t.svg") else panic("the timeline was saved")
-}
-
-fn tooltips(svg: Str) -> List<Text> {
-  svg.lines().filter_map(line => "{(try line.cut_text("<title>").1).cut('<').0}")
 }
 
 test "the timeline has a bar for each tick, and another for each that's revised" with scenarios {

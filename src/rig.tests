@@ -1,8 +1,10 @@
 // Runs the real main on logs like a real rig's, and compares all that it prints with a slow model
 // of SPEC.md. The sensors turn about any axis, the clocks are far from 0, and the rates are uneven.
 import random
-import server/scenarios { run_command }
+import server/scenarios { read_file, run_command }
+import ./helpers { tooltips }
 import ./main
+import ./summary { milliseconds }
 
 // The parts are w, x, y and z.
 type Quaternion = [F64; 4]
@@ -176,14 +178,40 @@ fn Rig.expect_printed(self, printed: Str, row: Row) {
   expect parts.first_where(part => part != 0.0) is some(leading) and leading > 0.0
 }
 
+// Each tick's bar says when it became final, and names a sensor that wasn't certain until it came
+// out.
+fn Rig.expect_timeline(self, svg: Str, rows: [Row]) {
+  bars = tooltips(svg)
+  for position, first in rows.filter(row => row.revision == 0 and row.sensor == 0) {
+    last = rows.last_where(row => row.tick == first.tick) else panic("it has a row")
+    (wait, final) = (
+      milliseconds(first.emitted_at - @time_of(first.tick)),
+      milliseconds(last.emitted_at - @time_of(first.tick)),
+    )
+    revisions = last.revision.with_noun("revision", "revisions")
+    arrived = @lines.filter(line => line.arrival < first.emitted_at)
+    awaited = List
+      .filled_by(@promises.size, sensor => Size(sensor))
+      .filter(sensor => not @is_certain(arrived, sensor, first.tick, first.emitted_at - 1))
+    allowed = awaited.map(sensor => if last.revision == 0 {
+      "Tick {first.tick}: final after {wait}, waiting for s{sensor}"
+    } else {
+      "Tick {first.tick}: emitted after {wait}, waiting for s{sensor}; final after {final} and {revisions}"
+    })
+
+    expect allowed.has(bars[position])
+  }
+}
+
 // Returns the number of revisions.
 fn Rig.expect_same_as_model(self) -> Int {
   rows = @modelled_rows()
-  result = run_command("- {@options()}", input: @log())
+  result = run_command("- {@options()} --timeline t.svg", input: @log())
   expect result.exit_code == 0
   printed = result.stdout.lines()
   expect printed.size == 1 + rows.size
   for position, row in rows { @expect_printed(printed[1 + position], row) }
+  @expect_timeline(read_file("t.svg") else panic("the timeline was saved"), rows)
   rows.count(row => row.revision > 0)
 }
 
