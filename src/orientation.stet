@@ -68,6 +68,13 @@ fn Orientation.distance(self, other: Orientation, sign: F64) -> F64 {
 }
 
 pub fn Orientation.pose(self) -> Pose {
+  // It's the same rotation: each part is rounded, and either all of them change sign or none does.
+  claim any sign in [1, -1] {
+    [result.x, result.y, result.z, result.w] == @quaternion.parts.map(part => rounded(part) * sign)
+  }
+
+  claim (result.w, result.x, result.y, result.z) >= (0, 0, 0, 0)
+
   parts = @quaternion.parts
   (x, y, z, w) = (rounded(parts[0]), rounded(parts[1]), rounded(parts[2]), rounded(parts[3]))
   is_negative = [w, x, y, z].first_where(part => part != 0) is some(leading) and leading < 0
