@@ -1,5 +1,7 @@
 // Decides when each tick is emitted, and when it's revised. The fuser sees only the samples that
 // have arrived, and a clock that its caller moves forward, just as it would on a live stream.
+must only panic explicitly
+
 import ./orientation { Pose }
 import ./ticks { Rate, Time, tick_time }
 import ./track { Sample, Track }
@@ -34,7 +36,8 @@ pub type Fuser {
   // For each sensor that had a late sample at `last_arrival`, what was certain for it until then.
   late_sensors: Map<Size, Span?> = Map(),
 }
-  claim @feeds.size > 0 and @first_tick <= @next_tick and @last_arrival <= @clock
+  claim @feeds.size > 0 and @first_tick <= @next_tick
+  claim -ticks.max_time <= @last_arrival <= @clock
   claim every sensor, _ in @late_sensors { sensor < @feeds.size }
   claim every tick, _ in @revisions_by_tick { @first_tick <= tick < @next_tick }
 
@@ -64,6 +67,7 @@ fn Feed.certain_from(self, time: Int) -> Int? {
 
 // Returns the event times that are certain once `now` has passed.
 fn Feed.certain_span(self, now: Int) -> Span? {
+  require now >= -2 * ticks.max_time
   claim every time: Int {
     @is_certain(time, now) == (result is some(span) and span.has(time))
   }
@@ -89,6 +93,14 @@ pub fn Fuser.has_started(self) -> Bool { @first_tick < @next_tick }
 
 pub spec fn Fuser.is_certain(self, tick: Int, now: Int) -> Bool {
   every feed in @feeds { feed.is_certain(tick_time(@rate, tick), now) }
+}
+
+proof fn emitted_ticks_are_in_range(fuser: Fuser) {
+  require fuser.has_started()
+  claim every tick in fuser.first_tick..=fuser.next_tick { ticks.is_in_range(fuser.rate, tick) }
+
+  prove fuser.feeds[0].is_certain(tick_time(fuser.rate, fuser.first_tick), fuser.clock - 1)
+  prove fuser.feeds[0].is_certain(tick_time(fuser.rate, fuser.next_tick - 1), fuser.clock - 1)
 }
 
 // Says that everything which arrives before `time` has been received.
@@ -161,8 +173,10 @@ pub fn Fuser.receive(edit self, sensor: Size, sample: Sample) -> List<Revision> 
     @late_sensors[sensor] = @feeds[sensor].certain_span(@clock - 1)
   }
 
+  proof if @has_started() { emitted_ticks_are_in_range(old self) }
   (from, to) = @ticks_in_reach(sensor, sample.time)
   edit track = @feeds[sensor].track
+  prove every tick in from..to { ticks.is_in_range(@rate, tick) }
   earlier_poses =
     List.filled_by(to - from, offset => track.pose_at(ticks.time_of(@rate, from + offset)))
   track.add(sample)
@@ -187,9 +201,10 @@ pub fn Fuser.receive(edit self, sensor: Size, sample: Sample) -> List<Revision> 
     }
 
     time = ticks.time_of(@rate, tick)
-    pose = track.pose_at(time) else panic("an emitted tick has both neighbours")
+    pose = track.pose_at(time) else never
     if earlier_poses[tick - from] == pose { continue }
-    number = (@revisions_by_tick.get(tick) else 0) + 1
+    count = @revisions_by_tick.get(tick) else 0
+    number = count.checked_add(1) else panic("a tick has fewer revisions than there are samples")
     @revisions_by_tick[tick] = number
     revisions.push(Revision { tick, time, emitted_at: @clock, number, sensor, pose })
   }
@@ -277,10 +292,12 @@ pub fn Fuser.emit(edit self) -> Frame? {
   }
 
   if @last_arrival >= @clock { return none }
+  proof if @has_started() { emitted_ticks_are_in_range(self) }
   tick = if @has_started() { @next_tick } else { try @earliest_tick() }
+  prove ticks.is_in_range(@rate, tick)
   time = ticks.time_of(@rate, tick)
   (slowest, certain_from) = try last_to_be_certain(@feeds, time, @clock)
-  poses = @feeds.map(feed => feed.track.pose_at(time) else panic("both neighbours are certain"))
+  poses = @feeds.map(feed => feed.track.pose_at(time) else never)
 
   if not @has_started() { @first_tick = tick }
   @next_tick = tick + 1
@@ -306,6 +323,7 @@ fn Fuser.late_sensor_for(self, time: Int) -> Size? {
 
 // Returns the first tick that has a sample of every sensor at or before it, going by those so far.
 fn Fuser.earliest_tick(self) -> Int? {
+  claim if result is some(tick) { ticks.is_in_range(@rate, tick) }
   claim every tick: Int {
     (result is some(earliest) and earliest <= tick)
       == every feed in @feeds { feed.track.has_by(tick_time(@rate, tick)) }

@@ -1,4 +1,6 @@
 // Plays a log of arrivals to a fuser, as if they were coming in live.
+must only panic explicitly
+
 part proofs/replay
 
 import ./fuser { Feed, Frame, Fuser, Lateness, Revision, is_late }
@@ -49,6 +51,7 @@ pub fn replay<E>(
   var stream = Stream.new(rate, sensors)
   for position, arrival in arrivals {
     invariant is_in_step(fuser, stream)
+    invariant fuser.clock == if position == 0 { -ticks.max_time } else { arrivals[position - 1].at }
     invariant stream.rate == rate
       and stream.sensors == sensors
       and identical(stream.log, arrivals[..position])
@@ -64,7 +67,7 @@ pub fn replay<E>(
 }
 
 fn emit_before<E>(edit fuser: Fuser, edit stream: Stream, time: Int, handle: fn(Event) fails E) {
-  proved require is_in_step(fuser, stream)
+  proved require is_in_step(fuser, stream) and fuser.clock <= time
   claim if succeeds { is_in_step(fuser, stream) and fuser.clock == time }
   claim if succeeds and fuser.last_arrival < time { stream.has_none_due(time - 1) }
   claim stream.rate == old stream.rate
@@ -92,8 +95,9 @@ fn emit_before<E>(edit fuser: Fuser, edit stream: Stream, time: Int, handle: fn(
 
 fn receive<E>(edit fuser: Fuser, edit stream: Stream, arrival: Arrival, handle: fn(Event) fails E) {
   proved require is_in_step(fuser, stream) and fuser.clock == arrival.at
+  proved require arrival.sensor < fuser.feeds.size
   proved require if fuser.last_arrival < arrival.at { stream.has_none_due(arrival.at - 1) }
-  claim if succeeds { is_in_step(fuser, stream) }
+  claim if succeeds { is_in_step(fuser, stream) and fuser.clock == arrival.at }
   claim stream.rate == old stream.rate
     and stream.sensors == old stream.sensors
     and identical(stream.log, old stream.log + [arrival])

@@ -1,4 +1,5 @@
 // Times, and the fixed grid of ticks. Every time is a whole number of microseconds.
+must only panic explicitly
 
 // About 31,000 years, which leaves room to add a lateness or a period without overflow.
 pub const max_time = 1_000_000_000_000_000_000
@@ -16,8 +17,16 @@ const period_scale = 1_000_000_000_000
 
 pub spec fn tick_time(rate: Rate, tick: Int) -> Int { (tick * period_scale).floor_div(rate.units) }
 
+// True if the tick is near enough to the times that a log may give for its own to fit an Int.
+pub fn is_in_range(rate: Rate, tick: Int) -> Bool {
+  claim if tick_time(rate, tick) >= -max_time and tick_time(rate, tick - 1) <= max_time { result }
+
+  (i128(tick) * period_scale).abs() <= i128(2 * max_time) * rate.units
+}
+
 // Each time is worked out from the tick's number, so that rounding errors don't add up.
 pub fn time_of(rate: Rate, tick: Int) -> Int {
+  require is_in_range(rate, tick)
   claim result == tick_time(rate, tick)
 
   // It's tick / rate seconds, rounded down to a microsecond.

@@ -1,4 +1,6 @@
 // The samples that one sensor has delivered so far, in event order.
+must only panic explicitly
+
 import sorted
 import ./orientation { Orientation, Pose }
 import ./ticks { Time }
