@@ -141,6 +141,18 @@ test "a file that can't be read or written is reported" with scenarios {
   })
 }
 
+test "a disk that fills partway through the stream is reported, and keeps the old file"
+    with scenarios {
+  with_tool(() => {
+    write_file("poses", "old")
+    scenarios.main_host().edit_disk(disk => disk.free_bytes = 100_000)
+    result = run_command("log -r 1000000 -l hip=5ms -l knee=15ms --out poses")
+    expect result.exit_code == 3
+      and result.stderr.starts_with("posefuse: can't write the pose stream: ")
+    expect read_file("poses") == "old"
+  })
+}
+
 test "the log is never overwritten" with scenarios {
   with_tool(() => {
     expect run_command("log {small_options} --out ./log")

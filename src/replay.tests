@@ -163,3 +163,27 @@ test "so it does on busy logs" {
 
   expect revisions > 500
 }
+
+data Lost { position: Int }
+
+// The proofs take it on trust that a Stream hands each event to `handle`, and passes on its
+// failure.
+test "an event that can't be handled ends the replay, whether it's a tick or a revision" {
+  sensors = [Sensor { name: "hip", lateness: 0us }]
+  sent: List<(Time, Time, F64)> = [(0, 0, 0.0), (3, 3, 30.0), (9, 1, 90.0), (9, 4, 0.0)]
+  arrivals = sent.map(((at, time, degrees)) => Arrival {
+    at,
+    sensor: 0,
+    sample: Sample { time, orientation: turned(degrees) },
+  })
+
+  // There are four ticks, two revisions and another tick.
+  lost = each(0..7)
+  var handled = 0
+  expect replay(1_000_000, sensors, arrivals, _ => {
+    handled += 1
+    if handled > lost { fail Lost { position: handled - 1 } }
+  }) fails Lost { position: lost }
+
+  expect handled == lost + 1
+}

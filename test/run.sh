@@ -22,3 +22,20 @@ diff expected.csv poses.csv
 
 cat log.csv | "$PROGRAM" - --rate 100 --lateness hip=5ms > piped.csv
 diff expected.csv piped.csv
+
+# A clock that counts from 1970, a video rate, and a third of a turn about a diagonal. The expected
+# rows were worked out by other means, with exact fractions for the times.
+cat > epoch.csv <<END
+arrival_us,sensor,event_us,w,x,y,z
+1800000000011000,hip,1800000000010000,1,0,0,0
+1800000000091000,hip,1800000000090000,-0.5,-0.5,0.5,-0.5
+END
+
+cat > expected.csv <<END
+emitted_us,tick,tick_us,revision,sensor,w,x,y,z
+1800000000095000,53946000001,1800000000033366,0,hip,0.953588280,0.173848010,-0.173848010,0.173848010
+1800000000095000,53946000002,1800000000066733,0,hip,0.736690443,0.390421649,-0.390421649,0.390421649
+END
+
+"$PROGRAM" epoch.csv --rate 29.97 --lateness hip=5ms --out poses.csv
+diff expected.csv poses.csv
