@@ -98,9 +98,6 @@ pub spec fn Fuser.is_certain(self, tick: Int, now: Int) -> Bool {
 proof fn emitted_ticks_are_in_range(fuser: Fuser) {
   require fuser.has_started()
   claim every tick in fuser.first_tick..=fuser.next_tick { ticks.is_in_range(fuser.rate, tick) }
-
-  prove fuser.feeds[0].is_certain(tick_time(fuser.rate, fuser.first_tick), fuser.clock - 1)
-  prove fuser.feeds[0].is_certain(tick_time(fuser.rate, fuser.next_tick - 1), fuser.clock - 1)
 }
 
 // Says that everything which arrives before `time` has been received.
@@ -176,7 +173,6 @@ pub fn Fuser.receive(edit self, sensor: Size, sample: Sample) -> List<Revision> 
   proof if @has_started() { emitted_ticks_are_in_range(old self) }
   (from, to) = @ticks_in_reach(sensor, sample.time)
   edit track = @feeds[sensor].track
-  prove every tick in from..to { ticks.is_in_range(@rate, tick) }
   earlier_poses =
     List.filled_by(to - from, offset => track.pose_at(ticks.time_of(@rate, from + offset)))
   track.add(sample)
@@ -292,9 +288,7 @@ pub fn Fuser.emit(edit self) -> Frame? {
   }
 
   if @last_arrival >= @clock { return none }
-  proof if @has_started() { emitted_ticks_are_in_range(self) }
   tick = if @has_started() { @next_tick } else { try @earliest_tick() }
-  prove ticks.is_in_range(@rate, tick)
   time = ticks.time_of(@rate, tick)
   (slowest, certain_from) = try last_to_be_certain(@feeds, time, @clock)
   poses = @feeds.map(feed => feed.track.pose_at(time) else never)
@@ -364,14 +358,11 @@ fn last_to_be_certain(feeds: [Feed], time: Int, clock: Int) -> (Size, Int)? {
 
   var last: Size = 0, latest = Int.min_value()
   for sensor, feed in feeds {
-    invariant last < feeds.size
     invariant if sensor == 0 {
       latest == Int.min_value()
     } else {
       feeds[last].certain_from(time) == latest
     }
-
-    invariant every earlier in feeds[..sensor] { earlier.is_certain(time, latest) }
 
     from = try feed.certain_from(time)
     if from >= clock { return none }

@@ -50,8 +50,8 @@ pub fn replay<E>(
   var fuser = Fuser.new(rate, sensors.map(sensor => sensor.lateness))
   var stream = Stream.new(rate, sensors)
   for position, arrival in arrivals {
+    // The fuser's state is just what the stream's history implies.
     invariant is_in_step(fuser, stream)
-    invariant fuser.clock == if position == 0 { -ticks.max_time } else { arrivals[position - 1].at }
     invariant stream.rate == rate
       and stream.sensors == sensors
       and identical(stream.log, arrivals[..position])

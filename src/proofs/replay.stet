@@ -1,4 +1,5 @@
-// Says how a fuser and its stream agree between one step of a replay and the next.
+// Says how a fuser and its stream agree between one step of a replay and the next, and why
+// each step keeps them so.
 part of replay
 
 spec fn is_in_step(fuser: Fuser, stream: Stream) -> Bool {
@@ -71,6 +72,7 @@ proof fn stamps_never_go_back(fuser: Fuser, stream: Stream, next: Frame) {
   require fuser.is_certain(next.tick, next.emitted_at), next.emitted_at >= fuser.last_arrival
   claim stream.is_not_past(next.emitted_at)
 
+  // An earlier tick is certain by the time that a later one is.
   prove every frame in stream.frames { frame.emitted_at <= next.emitted_at } by {
     ticks.times_never_repeat(fuser.rate, frame.tick, next.tick)
     prove fuser.is_certain(frame.tick, next.emitted_at)
@@ -132,11 +134,7 @@ proof fn poses_after_tick(feeds: [Feed], frames: [Frame], revisions: [Revision],
   require every sensor, feed in feeds { feed.track.pose_at(next.time) == next.poses[sensor] }
   claim has_same_poses(feeds, frames + [next], revisions)
 
-  prove every sensor in 0..feeds.size {
-    latest_pose(next, sensor, revisions) == next.poses[sensor]
-  } by {
-    others_leave_it_alone(next, sensor, [], revisions)
-  }
+  prove every sensor in 0..feeds.size { latest_pose(next, sensor, revisions) == next.poses[sensor] }
 }
 
 proof fn others_leave_it_alone(frame: Frame, sensor: Int, earlier: [Revision], later: [Revision]) {
@@ -152,10 +150,6 @@ proof fn samples_after_arrival(earlier: [Feed], later: [Feed], log: [Arrival], a
   require has_same_samples(earlier, log), is_same_but(earlier, later, arrival.sensor)
   require later[arrival.sensor].track.is_with(earlier[arrival.sensor].track, arrival.sample)
   claim has_same_samples(later, log + [arrival])
-
-  prove every sensor, feed in later { is_track_of(feed.track, log + [arrival], sensor) } by {
-    prove is_track_of(earlier[sensor].track, log, sensor)
-  }
 }
 
 spec fn is_same_but(earlier: [Feed], later: [Feed], sensor: Int) -> Bool {
@@ -164,6 +158,7 @@ spec fn is_same_but(earlier: [Feed], later: [Feed], sensor: Int) -> Bool {
     and every other in 0..later.size { other == sensor or identical(later[other], earlier[other]) }
 }
 
+// `batch` is the revisions that one sample causes, and `past` is those before it.
 proof fn poses_after_revisions(
   earlier: [Feed],
   later: [Feed],
@@ -193,8 +188,6 @@ proof fn poses_after_revisions(
         and feed.track.pose_at(frame.time) == pose
     }
   } by {
-    prove latest_pose(frame, other, past) is some(pose)
-      and earlier[other].track.pose_at(frame.time) == pose
     if other == sensor and batch.any(revision => revision.tick == frame.tick) {
       latest_is_revised(frame, sensor, past, batch)
     } else {
@@ -215,6 +208,7 @@ proof fn latest_is_revised(frame: Frame, sensor: Int, earlier: [Revision], later
   }
 }
 
+// `done` is the revisions that the same sample has already caused, which were for other ticks.
 proof fn is_a_change(
   feeds: [Feed],
   frames: [Frame],
@@ -229,6 +223,4 @@ proof fn is_a_change(
   require every each in done { each.tick != frames[position].tick }
   require feeds[revision.sensor].track.pose_at(frames[position].time) != revision.pose
   claim latest_pose(frames[position], revision.sensor, past + done) != revision.pose
-
-  others_leave_it_alone(frames[position], revision.sensor, past, done)
 }
