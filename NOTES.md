@@ -24,5 +24,6 @@
 - A quaternion may have any length and either sign, but can't be zero, infinite or NaN.
 - A pose is rounded to 9 places, and its first nonzero part is positive. So its sign can flip from one tick to the next. It has changed only if it prints differently.
 - Samples that are exactly half a turn apart have no shorter way. The way that's taken doesn't depend on their signs.
+- A tick waited for a sensor that wasn't certain until the tick came out, whether its promise was still running or its sample was late. If several weren't, the timeline names one of them.
 - Past 400 ticks, a bar of the timeline stands for several, and shows the slowest.
 - `--out` and `--timeline` can't name the log's file, or each other's.
