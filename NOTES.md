@@ -26,4 +26,4 @@
 - Samples that are exactly half a turn apart have no shorter way. The way that's taken doesn't depend on their signs.
 - A tick waited for a sensor that wasn't certain until the tick came out, whether its promise was still running or its sample was late. If several weren't, the timeline names one of them.
 - Past 400 ticks, a bar of the timeline stands for several, and shows the slowest.
-- `--out` and `--timeline` can't name the log's file, or each other's.
+- The log, the stream and the timeline can't share a file, whether it's named or redirected with `<` or `>>`. That exits with 2. If `--out` and `--timeline` name the same new file, the stream is saved first, and only the timeline is refused.

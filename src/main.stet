@@ -53,19 +53,33 @@ fn read_log(log: cli.FileOrDash, sensors: [Sensor]) -> List<Arrival> {
   arrival_log.read(text, sensors) catch e { fail Stop { failure: :bad_log, message: "{e}" } }
 }
 
-fn refuse_same_file(first: cli.File?, second: cli.File?, message: Str) {
-  (some(one), some(other)) = (first, second) else return
-  is_same = io.is_same_file(one.path(), other.path()) catch e {
-    fail Stop { failure: :cannot_run, message: "{e}" }
-  }
+// Returns the file that's named, or else the one that the standard stream is redirected to.
+fn file_at(named: cli.File?, standard_stream: Path) -> io.Stat? {
+  if named is some(file) { return io.stat(file.path()) }
+  stat = try io.stat(standard_stream)
 
-  if is_same { fail Stop { failure: :cannot_run, message } }
+  // A terminal can be both the input and the output.
+  if stat.kind is :file { stat } else { none }
+}
+
+fn refuse_same_file(first: io.Stat?, second: io.Stat?, message: Str) {
+  (some(one), some(other)) = (first, second) else return
+  if one.is_same_file(other) { fail Stop { failure: :cannot_run, message } }
 }
 
 fn refuse_overwriting(options: Options) {
-  refuse_same_file(options.log.file(), options.out, "--out would overwrite the log")
-  refuse_same_file(options.log.file(), options.timeline, "--timeline would overwrite the log")
-  refuse_same_file(options.out, options.timeline, "--timeline would overwrite --out")
+  (log, stream, picture) = (
+    file_at(options.log.file(), "/dev/stdin"),
+    file_at(options.out, "/dev/stdout"),
+    if options.timeline is some(file) { io.stat(file.path()) } else { none },
+  ) catch e {
+    fail Stop { failure: :cannot_run, message: "{e}" }
+  }
+
+  out = if options.out is none { "standard output" } else { "--out" }
+  refuse_same_file(log, stream, "{out} would overwrite the log")
+  refuse_same_file(log, picture, "--timeline would overwrite the log")
+  refuse_same_file(stream, picture, "--timeline would overwrite {out}")
 }
 
 fn run(options: Options) {
