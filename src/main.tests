@@ -118,6 +118,15 @@ test "a bad log leaves no part of a stream" with scenarios {
   })
 }
 
+test "an empty log is refused, and doesn't replace a saved stream" with scenarios {
+  with_tool(() => {
+    write_file("poses", small_stream)
+    expect run_command("- {small_options} --out poses", input: "")
+      == refusal(1, "the log has no column named arrival_us")
+    expect read_file("poses") == small_stream
+  })
+}
+
 test "bad options are refused" with scenarios {
   with_tool(() => {
     for rate in ["0", "-1", "1000000.000001"] {
