@@ -38,6 +38,21 @@ test "a bad row is refused, with its line" {
     == "arrival_us: there's no column with this name, on line 2"
 }
 
+const columns: List<Text> = ["arrival_us", "sensor", "event_us", "w", "x", "y", "z"]
+
+test "a log needs every column, however many rows it has" {
+  // Each bit keeps a column.
+  bits = each(0..128)
+  var present = List<Text>()
+  for position, name in columns {
+    if (bits >> position) % 2 == 1 { present.push(name) }
+  }
+
+  row = present.map(name => if name == "sensor" { "hip" } else { "1" }).join(",")
+  log = "{present.join(",")}\n" + "{row}\n".repeat(each(0, 1, 2))
+  expect (complaint(log) == "none") == (present == columns)
+}
+
 test "a damaged log is read or refused, and never panics" (position: u8, new_byte: u8?) {
   var log = copy "{header}10,hip,0,1,0,0,0\n25,\"knee\",20,0.5,-0.5,5e-1,.5\n".bytes
   index = Int(position) % log.size
