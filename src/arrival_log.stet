@@ -8,11 +8,15 @@ import ./track { Sample }
 data Row { arrival_us: Time, sensor: Text, event_us: Time, w: F64, x: F64, y: F64, z: F64 }
 Row is csv.Csv
 
-pub type Problem = unknown_sensor(line: Int, name: Text) | not_a_rotation(line: Int)
+pub type Problem =
+  | missing_column(Text)
+  | unknown_sensor(line: Int, name: Text)
+  | not_a_rotation(line: Int)
 
 pub Problem is Shown {
   fn text(self) -> LogLine {
     match self {
+      :missing_column(name) => "the log has no column named {name}"
       :unknown_sensor(line, name) => "the sensor {name} has no --lateness, on line {line}"
       :not_a_rotation(line) => "a quaternion can't be zero, infinite or NaN, on line {line}"
     }
@@ -32,6 +36,10 @@ pub fn read(text: Str, sensors: [Sensor]) -> List<Arrival> {
 
   var reader = csv.named_reader(text, ','), arrivals = List<Arrival>()
   reader.rename_columns(name => name.trim())
+  for name in csv.column_names<Row>() {
+    if not reader.names.has(name) { fail Problem.missing_column(name) }
+  }
+
   while reader.next() {
     invariant every arrival in arrivals { arrival.sensor < sensors.size }
 

@@ -35,7 +35,7 @@ test "a bad row is refused, with its line" {
   expect complaint("{header}1,hip,1,1,0\n")
     == "a row has a different number of cells than the header, on line 2"
   expect complaint("sensor,event_us,w,x,y,z\nhip,1,1,0,0,0\n")
-    == "arrival_us: there's no column with this name, on line 2"
+    == "the log has no column named arrival_us"
 }
 
 const columns: List<Text> = ["arrival_us", "sensor", "event_us", "w", "x", "y", "z"]
