@@ -19,6 +19,15 @@ test "columns are found by name, and spaces and other columns are ignored" {
   expect arrival.sample.orientation.pose() == turned(90.0).pose()
 }
 
+test "a line of spaces, spaces around quotes and other columns with one name are ignored too" {
+  log = each(
+    "{header}7,knee,5,1,0,0,0\n \n",
+    "{header}7, \"knee\" ,5,1,0,0,0\n",
+    "flag,flag,{header}a,b,7,knee,5,1,0,0,0\n",
+  )
+  expect read_for_a_leg(log) == read_for_a_leg("{header}7,knee,5,1,0,0,0\n")
+}
+
 test "rows are put in order of arrival, and ties keep their order" {
   arrivals = read_for_a_leg("{header}9,hip,1,1,0,0,0\n5,knee,3,1,0,0,0\n5,hip,2,1,0,0,0\n")
   expect arrivals.map(arrival => arrival.sample.time) == [3, 2, 1]
