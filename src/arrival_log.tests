@@ -1,3 +1,4 @@
+import random
 import ./helpers { turned }
 
 const header = "arrival_us,sensor,event_us,w,x,y,z\n"
@@ -60,6 +61,59 @@ test "a log needs every column, however many rows it has" {
   row = present.map(name => if name == "sensor" { "hip" } else { "1" }).join(",")
   log = "{present.join(",")}\n" + "{row}\n".repeat(each(0, 1, 2))
   expect (complaint(log) == "none") == (present == columns)
+}
+
+fn pick(edit rng: random.Rng, choices: [Str]) -> Text {
+  rng.choice(choices) else panic("there are choices")
+}
+
+// Writes a row with spaces around its cells, quotes around some, and blank lines before it.
+fn untidy_line(edit rng: random.Rng, cells: [Text]) -> Text {
+  var line = pick(edit rng, ["", "", "\n", " \n", "\t \r\n\n"])
+  for position, cell in cells {
+    if position > 0 { line.push(',') }
+    needs_quotes = cell.has(',') or cell.has('\n') or cell.has('"')
+    line.add(pick(edit rng, ["", " ", " \t"]))
+    line.add(if needs_quotes or rng.below(2) == 0 { "\"{cell.replace(`"`, `""`)}\"" } else { cell })
+    line.add(pick(edit rng, ["", " ", "\t"]))
+  }
+
+  line + pick(edit rng, ["\n", "\r\n"])
+}
+
+test "a log gives the same arrivals however it's laid out, and a bad row's line" (seed: u32) {
+  var rng = random.new(seed)
+  names = ["hip", "left, \"upper\" arm", "a\n \nb"]
+  sensors = names.map(name => Sensor { name, lateness: 1ms })
+  var headings = columns + List.filled_by(rng.below(4), _ => pick(edit rng, ["", "flag", "note"]))
+  rng.shuffle(edit headings)
+
+  var log = pick(edit rng, ["", "\u{feff}"]) + untidy_line(edit rng, headings)
+  var expected = List<Arrival>()
+  for at in 0..rng.below(5) {
+    (sensor, time) = (rng.below(3), rng.below(9) - 4)
+    values: List<Text> = ["{at}", names[sensor], "{time}", "1", "2", "-3", "4"]
+    cells = headings.map(heading => match columns.find(heading) {
+      some(position) => values[position]
+      none => pick(edit rng, ["", "7", "5\" disk", "a,\nb"])
+    })
+
+    log.add(untidy_line(edit rng, cells))
+    orientation = Orientation.of(1.0, 2.0, -3.0, 4.0) else panic("it isn't zero")
+    expected.push(Arrival { at, sensor, sample: Sample { time, orientation } })
+  }
+
+  log.add(pick(edit rng, ["", " \n"]))
+  expect read(log + pick(edit rng, ["", " "]), sensors) == expected
+  expect read("{log}1\n", sensors) fails csv.ParseError {
+    line: log.count("\n") + 1,
+    kind: :wrong_cell_count,
+  }
+}
+
+test "a column that's needed can't be there twice" {
+  column = each(columns)
+  expect complaint("{each("", " ")}{column},{header}{each("", "1,1,hip,1,1,0,0,0\n")}") != "none"
 }
 
 test "a damaged log is read or refused, and never panics" (position: u8, new_byte: u8?) {
