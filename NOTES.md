@@ -19,7 +19,7 @@
 - Rows are replayed in order of arrival time, and ties in the order of their lines. Everything that arrives in one microsecond is taken in before that microsecond's ticks are emitted.
 - The clock runs on after the log ends, so the last ticks are emitted when their promises run out.
 - Every sensor in the log needs a `--lateness`. One that has a lateness and no samples gives a stream with no ticks, and the exit code is still 0.
-- A log needs its header, with all seven columns, even if it has no rows. So an empty file is a bad log.
+- A log needs its header, with each of the seven columns once, even if it has no rows. So an empty file is a bad log.
 - One bad row refuses the whole log, and nothing is written. Other columns, blank lines and spaces around a cell are ignored.
 - Times are within 10^18 microseconds of 0, and may be negative. The rate has at most 6 decimal places, and is at most 1,000,000.
 - A quaternion may have any length and either sign, but can't be zero, infinite or NaN.

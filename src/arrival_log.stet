@@ -10,6 +10,7 @@ Row is csv.Csv
 
 pub type Problem =
   | missing_column(Text)
+  | repeated_column(Text)
   | unknown_sensor(line: Int, name: Text)
   | not_a_rotation(line: Int)
 
@@ -17,6 +18,7 @@ pub Problem is Shown {
   fn text(self) -> LogLine {
     match self {
       :missing_column(name) => "the log has no column named {name}"
+      :repeated_column(name) => "the log has more than one column named {name}"
       :unknown_sensor(line, name) => "the sensor {name} has no --lateness, on line {line}"
       :not_a_rotation(line) => "a quaternion can't be zero, infinite or NaN, on line {line}"
     }
@@ -34,14 +36,22 @@ pub fn read(text: Str, sensors: [Sensor]) -> List<Arrival> {
     positions[sensor.name] = position
   }
 
-  var reader = csv.named_reader(text, ','), arrivals = List<Arrival>()
-  reader.rename_columns(name => name.trim())
-  for name in csv.column_names<Row>() {
-    if not reader.names.has(name) { fail Problem.missing_column(name) }
-  }
+  var reader = csv.named_line_reader_with(csv.Options {
+    leniency: csv.Leniency { trim_around_quotes: true },
+    header_rules: csv.HeaderRules { duplicate_names: :first },  // check_header has its own rule.
+    max_row_bytes: Size.largest(),
+  })
 
-  while reader.next() {
+  var arrivals = List<Arrival>()
+  for line in text.lines() {
     invariant every arrival in arrivals { arrival.sensor < sensors.size }
+
+    // The reader skips an empty line, and still counts it.
+    match reader.add_line(if line.is_blank() and not reader.is_mid_row() { "" } else { line }) {
+      :row => if arrivals.is_empty() { check_header(reader.names) }
+      :need_input => continue
+      :invalid(kind) => fail csv.ParseError { line: reader.error_line(), kind }
+    }
 
     row = reader.decode<Row>(csv.RecordOptions { trim_cells: true })
     sensor = positions.get(row.sensor) else fail Problem.unknown_sensor(reader.line, row.sensor)
@@ -54,6 +64,20 @@ pub fn read(text: Str, sensors: [Sensor]) -> List<Arrival> {
     })
   }
 
+  if reader.end() is :invalid(kind) { fail csv.ParseError { line: reader.error_line(), kind } }
+  if arrivals.is_empty() { check_header(reader.names) }
   arrivals.sort_by_int(arrival => arrival.at)
   arrivals
+}
+
+// This is what `trim_cells` removes.
+const padding = ascii_set(" \t")
+
+// Other columns may share a name, since they aren't read.
+fn check_header(headings: [Text]) {
+  for name in csv.column_names<Row>() {
+    count = headings.count(heading => heading.trim_chars(padding) == name)
+    if count == 0 { fail Problem.missing_column(name) }
+    if count > 1 { fail Problem.repeated_column(name) }
+  }
 }
