@@ -1,3 +1,6 @@
+import server/scenarios { read_file, run_command }
+import ./main
+
 expect [0, 10, 11, 21, 51, 1_450_000].map(span => round_step(span, 10)) == [1, 1, 2, 5, 10, 200_000]
 
 test "the tooltip of merged ticks gives their worst case" {
@@ -12,4 +15,74 @@ test "the tooltip of merged ticks gives their worst case" {
 
   expect tooltip(column, [Sensor { name: "hip", lateness: 1ms }])
     == "Ticks 8 to 15: emitted within 1.5 ms, waiting for hip; final within 9 ms and 2 revisions"
+}
+
+fn attribute(element: Str, name: Str) -> Text {
+  (_, some(rest)) = element.cut_text(" {name}=\"") else panic("it has that attribute")
+  rest.cut('"').0
+}
+
+fn number(element: Str, name: Str) -> F64 {
+  attribute(element, name).to_float() else panic("it's a number")
+}
+
+fn micros_of(label: Str) -> F64 {
+  (_, some(rest)) = label.cut('>') else panic("it's an element")
+  (amount, some(unit)) = rest.cut('<').0.cut(' ') else panic("it has a unit")
+  (amount.to_float() else panic("it's a number")) * if unit == "s" { 1e6 } else { 1e3 }
+}
+
+// Expects every label of one of the panel's scales to put `micros` at this position.
+fn expect_on_scale(panel: Str, coordinate: Str, position: F64, micros: Int) {
+  anchor = if coordinate == "x" { "middle" } else { "end" }
+  labels = panel.lines().filter(line => line.starts_with("<text text-anchor=\"{anchor}\""))
+  expect labels.size >= 2 and micros_of(labels[0]) == 0.0
+  zero = number(labels[0], coordinate)
+  for label in labels[1..] {
+    expected = zero + (number(label, coordinate) - zero) * F64(micros) / micros_of(label)
+    expect (position - expected).abs() < 1.0
+  }
+}
+
+// `bars` has each one's time from the first tick, its wait and its color.
+fn expect_bars(panel: Str, unit: Int, bars: [(Int, Int, Text)]) {
+  rects = panel.lines().filter(line => line.starts_with("<rect"))
+  expect rects.map(rect => attribute(rect, "fill")) == bars.map(bar => bar.2)
+  for position, (time, wait, _) in bars {
+    rect = rects[position]
+    expect_on_scale(panel, "x", number(rect, "x") + number(rect, "width") / 2.0, time * unit)
+    expect_on_scale(panel, "y", number(rect, "y"), wait * unit)
+    expect_on_scale(panel, "y", number(rect, "y") + number(rect, "height"), 0)
+  }
+}
+
+test "a bar that's read against the scales and the key gives its tick's wait" with scenarios {
+  // There's a tick every 10 units, and a unit is a millisecond or a second.
+  (unit, rate) = each((1000, "100"), (1_000_000, "0.1"))
+  var log = "arrival_us,sensor,event_us,w,x,y,z\n"
+  for (at, sensor, time, x) in [
+    (100, "hip", 100, 0),
+    (100, "knee", 100, 0),
+    (120, "knee", 120, 0),
+    (150, "hip", 120, 0),
+    (190, "knee", 110, 1),
+  ] {
+    log.add("{at * unit},{sensor},{time * unit},1,{x},0,0\n")
+  }
+
+  scenarios.run(main.main, autostart: false, () => {
+    options = "-r {rate} -l hip={5 * unit}us -l knee={15 * unit}us --timeline t.svg"
+    expect run_command("- {options}", input: log).exit_code == 0
+    svg = read_file("t.svg") else panic("the timeline was saved")
+    [_, emitted, revised, samples] =
+      svg.split_text(`class="heading"`).list() else panic("there are three panels")
+    [hip, knee] = samples.lines()
+        .filter(line => line.starts_with("<circle"))
+        .map(circle => attribute(circle, "fill"))
+      else panic("the key has both sensors")
+
+    expect hip != knee
+    expect_bars(emitted, unit, [(0, 15, knee), (10, 40, hip), (20, 30, hip)])
+    expect_bars(revised, unit, [(10, 80, late_color)])
+  })
 }
