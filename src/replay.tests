@@ -164,18 +164,37 @@ test "so it does on busy logs" {
   expect revisions > 500
 }
 
+// Takes each sample's arrival time, event time and angle.
+fn arrivals_of(sent: [(Time, Time, F64)]) -> List<Arrival> {
+  sent.map(((at, time, degrees)) => Arrival {
+    at,
+    sensor: 0,
+    sample: Sample { time, orientation: turned(degrees) },
+  })
+}
+
+// The proofs don't count the calls of `handle`, and the models' logs are only a few ticks long.
+test "every tick of a long gap is handled once, and so is every revision of it" {
+  sensors = [Sensor { name: "hip", lateness: 0us }]
+  arrivals = arrivals_of([(0, 0, 0.0), (5000, 5000, 0.0), (6000, 2500, 90.0)])
+
+  var handled = List<(Int, Int)>()
+  _ = replay(1_000_000, sensors, arrivals, event => handled.push(match event {
+    :emitted(frame) => (frame.tick, 0)
+    :revised(revision) => (revision.tick, revision.number)
+  }))
+
+  expect handled
+    == List.filled_by(5001, tick => (tick, 0)) + List.filled_by(4999, tick => (tick + 1, 1))
+}
+
 data Lost { position: Int }
 
 // The proofs take it on trust that a Stream hands each event to `handle`, and passes on its
 // failure.
 test "an event that can't be handled ends the replay, whether it's a tick or a revision" {
   sensors = [Sensor { name: "hip", lateness: 0us }]
-  sent: List<(Time, Time, F64)> = [(0, 0, 0.0), (3, 3, 30.0), (9, 1, 90.0), (9, 4, 0.0)]
-  arrivals = sent.map(((at, time, degrees)) => Arrival {
-    at,
-    sensor: 0,
-    sample: Sample { time, orientation: turned(degrees) },
-  })
+  arrivals = arrivals_of([(0, 0, 0.0), (3, 3, 30.0), (9, 1, 90.0), (9, 4, 0.0)])
 
   // There are four ticks, two revisions and another tick.
   lost = each(0..7)
