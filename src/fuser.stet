@@ -121,6 +121,7 @@ pub fn is_late(time: Time, lateness: Lateness, now: Int) -> Bool {
 // changes.
 pub fn Fuser.receive(edit self, sensor: Size, sample: Sample) -> List<Revision> {
   require sensor < @feeds.size
+  claim terminates
   claim @rate == old @rate and @clock == old @clock and @last_arrival == @clock
   claim @first_tick == old @first_tick and @next_tick == old @next_tick
   claim @feeds.size == old @feeds.size
@@ -231,6 +232,7 @@ fn Fuser.ticks_in_reach(self, sensor: Size, time: Time) -> (Int, Int) {
 
 // Emits the next tick, if it became certain before the clock's time.
 pub fn Fuser.emit(edit self) -> Frame? {
+  claim terminates
   claim if result is none { identical(self, old self) }
   claim identical(@feeds, old @feeds) and @rate == old @rate and @clock == old @clock
   claim @last_arrival == old @last_arrival
