@@ -86,7 +86,7 @@ pub fn Fuser.new(rate: Rate, promises: [Lateness]) -> Fuser {
     every time: Int { not feed.track.has(time) }
   }
 
-  Fuser { rate, feeds: promises.map(lateness => Feed { lateness, track: Track.new() }) }
+  Fuser { rate, feeds: promises.map(lateness => Feed { lateness, track: Track.new(none) }) }
 }
 
 pub fn Fuser.has_started(self) -> Bool { @first_tick < @next_tick }

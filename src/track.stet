@@ -7,8 +7,16 @@ import ./ticks { Time }
 
 pub data Sample { time: Time, orientation: Orientation }
 
+// The longest time between two samples that a pose may be interpolated across.
+pub type MaxGap = Duration where it >= 0s, "can't be negative"
+
+// True if a pose may be made between samples at these times. With no limit, any gap will do.
+pub fn is_bridged(max_gap: MaxGap?, before: Time, after: Time) -> Bool {
+  if max_gap is some(limit) { after - before <= limit.micros() } else { true }
+}
+
 // Every sample is kept, since a late one can land between any two.
-pub type Track { samples: sorted.SortedMap<Int, Orientation> }
+pub type Track { pub readonly max_gap: MaxGap?, samples: sorted.SortedMap<Int, Orientation> }
   claim @samples.is_valid()
   claim every time: Int {
     if @samples.has(time) { -ticks.max_time <= time <= ticks.max_time }
@@ -34,17 +42,19 @@ pub spec fn Track.shields(self, time: Int, newcomer: Int) -> Bool {
 
 // True if this is `earlier` with `sample` added, in place of any that has the same time.
 pub spec fn Track.is_with(self, earlier: Track, sample: Sample) -> Bool {
-  @holds(sample)
+  @max_gap == earlier.max_gap
+    and @holds(sample)
     and (every time: Int { @has(time) == (time == sample.time or earlier.has(time)) })
     and every other: Sample {
       other.time == sample.time or @holds(other) == earlier.holds(other)
     }
 }
 
-pub fn Track.new() -> Track {
+pub fn Track.new(max_gap: MaxGap?) -> Track {
+  claim result.max_gap == max_gap
   claim every time: Int { not result.has(time) }
 
-  Track { samples: sorted.SortedMap.new() }
+  Track { max_gap, samples: sorted.SortedMap.new() }
 }
 
 // Replaces any sample that has the same time.
@@ -62,7 +72,7 @@ pub fn Track.add(edit self, sample: Sample) {
 }
 
 proof fn shielded_pose_stays(earlier: Track, later: Track, newcomer: Int, time: Int) {
-  require earlier.shields(time, newcomer)
+  require earlier.shields(time, newcomer), later.max_gap == earlier.max_gap
   require every other: Int { other == newcomer or later.has(other) == earlier.has(other) }
   require every other: Sample {
     other.time == newcomer or later.holds(other) == earlier.holds(other)
@@ -110,16 +120,28 @@ pub spec fn Track.are_neighbours(self, before: Sample, after: Sample, time: Int)
   }
 }
 
-// Returns none unless there's a sample on each side. One at `time` itself counts for both.
+// True if there's a sample on each side of `time`, with no more than the longest gap between them.
+// One at `time` itself counts for both.
+pub spec fn Track.has_pose(self, time: Int) -> Bool {
+  any before: Time, after: Time {
+    @has(before) and @has(after) and before <= time <= after and is_bridged(@max_gap, before, after)
+  }
+}
+
 pub fn Track.pose_at(self, time: Int) -> Pose? {
-  claim (result is not none) == (@has_by(time) and any after: Int { @has(after) and time <= after })
+  claim (result is not none) == @has_pose(time)
   claim if result is some(pose) {
     any before: Sample, after: Sample {
-      @are_neighbours(before, after, time) and is_interpolated(pose, before, after, time)
+      @are_neighbours(before, after, time)
+        and is_bridged(@max_gap, before.time, after.time)
+        and is_interpolated(pose, before, after, time)
     }
   }
 
-  interpolate(try @at_or_before(time), try @at_or_after(time), time)
+  before = try @at_or_before(time)
+  after = try @at_or_after(time)
+  if not is_bridged(@max_gap, before.time, after.time) { return none }
+  interpolate(before, after, time)
 }
 
 pub spec fn is_interpolated(pose: Pose, before: Sample, after: Sample, time: Int) -> Bool {

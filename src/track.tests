@@ -1,7 +1,7 @@
 import ./helpers { turned }
 
-fn track_of(samples: [(Time, F64)]) -> Track {
-  var track = Track.new()
+fn track_of(samples: [(Time, F64)], max_gap: MaxGap? = none) -> Track {
+  var track = Track.new(max_gap)
   for (time, degrees) in samples { track.add(Sample { time, orientation: turned(degrees) }) }
   track
 }
@@ -24,4 +24,16 @@ test "a second sample with the same time replaces the first" {
 test "times too large for a float to tell apart are still interpolated" {
   track = track_of([(ticks.max_time - 4, 0.0), (ticks.max_time, 40.0)])
   expect track.pose_at(ticks.max_time - 3) == turned(10.0).pose()
+}
+
+test "a gap of exactly the limit is interpolated across, and a longer one isn't" {
+  track = track_of([(0, 0.0), (100, 10.0), (201, 50.0)], 100us)
+  expect track.pose_at(50) == turned(5.0).pose()
+  expect track.pose_at(each(101, 150, 200)) is none
+}
+
+test "a sample gives a pose at its own time, whatever the gaps around it" {
+  track = track_of([(0, 0.0), (2, 10.0), (4, 50.0)], 0us)
+  expect track.pose_at(2) == turned(10.0).pose()
+  expect track.pose_at(each(1, 3)) is none
 }
