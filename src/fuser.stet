@@ -4,16 +4,16 @@ must only panic explicitly
 
 import ./orientation { Pose }
 import ./ticks { Rate, Time, tick_time }
-import ./track { Sample, Track }
+import ./track { MaxGap, Sample, Track }
 
 // The longest that a sensor promises to take, from a sample's event time to its arrival.
 pub type Lateness = Duration where it >= 0s, "can't be negative"
 
 pub data Feed { lateness: Lateness, track: Track }
 
-// A tick as it's first emitted, with a pose for each sensor. `waited_for` is the sensor whose
-// neighbours were the last to become certain.
-pub data Frame { tick: Int, time: Int, emitted_at: Int, waited_for: Size, poses: List<Pose> }
+// A tick as it's first emitted, with a pose for each sensor that isn't missing. `waited_for` is the
+// sensor whose neighbours were the last to become certain.
+pub data Frame { tick: Int, time: Int, emitted_at: Int, waited_for: Size, poses: List<Pose?> }
 
 // A new pose for one sensor at a tick. A tick's revisions count from 1, whichever sensors they're
 // for.
@@ -25,7 +25,10 @@ fn Span.has(self, time: Int) -> Bool { @first <= time <= @last }
 
 pub type Fuser {
   pub readonly rate: Rate,
+  pub readonly max_gap: MaxGap?,
   pub readonly feeds: List<Feed>,
+  // The earliest and latest event times that have arrived, from any sensor.
+  covered: Span? = none,
   // Nothing more can arrive before this time, though it still can at this time.
   pub readonly clock: Int = -ticks.max_time,
   pub readonly last_arrival: Int = -ticks.max_time,
@@ -40,29 +43,68 @@ pub type Fuser {
   claim -ticks.max_time <= @last_arrival <= @clock
   claim every sensor, _ in @late_sensors { sensor < @feeds.size }
   claim every tick, _ in @revisions_by_tick { @first_tick <= tick < @next_tick }
-
-  // Every tick that has been emitted is certain.
-  claim every tick in @first_tick..@next_tick {
-    every feed in @feeds { feed.is_certain(tick_time(@rate, tick), @clock - 1) }
+  claim every feed in @feeds { feed.track.max_gap == @max_gap }
+  claim if @covered is some(span) { is_span_of(span, @feeds) }
+  claim if @covered is none {
+    every feed in @feeds { not feed.track.has_by(ticks.max_time) }
   }
 
-// True if there's a sample on each side of `time`, and once `now` has passed, any sample that would
-// be a nearer neighbour, or would replace one, has broken its promise.
+  // Every tick that has been emitted is certain. With a longest gap, a late sample can undo that,
+  // but one that's on time still can't land at or before the tick.
+  claim every tick in @first_tick..@next_tick {
+    time = tick_time(@rate, tick)
+    is_covered(@feeds, time) and every feed in @feeds {
+      time + feed.lateness.micros() < @clock
+        and (@max_gap is not none or feed.is_certain(time, @clock - 1))
+    }
+  }
+
+spec fn is_span_of(span: Span, feeds: [Feed]) -> Bool {
+  (any feed in feeds { feed.track.has(span.first) })
+    and (any feed in feeds { feed.track.has(span.last) })
+    and every feed in feeds {
+      every time: Int {
+        if feed.track.has(time) { span.first <= time <= span.last }
+      }
+    }
+}
+
+// True if the rig has a sample on each side of `time`, though they may be from different sensors.
+pub spec fn is_covered(feeds: [Feed], time: Int) -> Bool {
+  (any feed in feeds { feed.track.has_by(time) })
+    and any feed in feeds { feed.track.has_between(time, ticks.max_time) }
+}
+
+// True if, once `now` has passed, any sample that would change the sensor's row at `time` has
+// broken its promise. With no longest gap, the row can't be empty, so that takes a sample on each
+// side.
 pub spec fn Feed.is_certain(self, time: Int, now: Int) -> Bool {
-  @track.has_by(time) and any after: Int {
-    @track.has(after) and time <= after and after + @lateness.micros() <= now
+  horizon = now - @lateness.micros()
+  if @track.max_gap is some(gap) {
+    time <= horizon
+      and (@track.has_between(time, horizon)
+        or not @track.has_between(horizon - gap.micros() + 1, time))
+  } else {
+    @track.has_by(time) and @track.has_between(time, horizon)
   }
 }
 
-// Returns none while a neighbour is missing.
+// Returns none while it needs a neighbour that hasn't arrived.
 fn Feed.certain_from(self, time: Int) -> Int? {
+  require time <= 2 * ticks.max_time
   claim every now: Int {
     @is_certain(time, now) == (result is some(from) and from <= now)
   }
 
-  _ = try @track.at_or_before(time)
-  after = try @track.at_or_after(time)
-  after.time + @lateness.micros()
+  (try @last_time_that_matters(time)) + @lateness.micros()
+}
+
+// Returns the latest event time at which one more sample could change the row at `time`.
+fn Feed.last_time_that_matters(self, time: Int) -> Int? {
+  (before, after) = (@track.at_or_before(time)?.time, @track.at_or_after(time)?.time)
+  gap = @track.max_gap else return if before is none { none } else { after }
+  reach = if before is some(previous) { max(time, previous + gap.micros()) } else { time }
+  if after is some(next) { min(next, reach) } else { reach }
 }
 
 // Returns the event times that are certain once `now` has passed.
@@ -72,27 +114,39 @@ fn Feed.certain_span(self, now: Int) -> Span? {
     @is_certain(time, now) == (result is some(span) and span.has(time))
   }
 
+  horizon = now - @lateness.micros()
+  if @track.max_gap is some(gap) {
+    if @track.at_or_before(horizon) is some(last) and last.time + gap.micros() > horizon {
+      return Span { first: Int.min_value(), last: last.time }
+    }
+
+    return Span { first: Int.min_value(), last: horizon }
+  }
+
   first = try @track.at_or_after(-ticks.max_time)
-  last = try @track.at_or_before(now - @lateness.micros())
+  last = try @track.at_or_before(horizon)
   Span { first: first.time, last: last.time }
 }
 
 // Sensors are known by their positions in `promises`.
-pub fn Fuser.new(rate: Rate, promises: [Lateness]) -> Fuser {
+pub fn Fuser.new(rate: Rate, max_gap: MaxGap?, promises: [Lateness]) -> Fuser {
   require promises.size > 0
   claim not result.has_started()
-  claim result.rate == rate and result.feeds.map(feed => feed.lateness) == promises
+  claim result.rate == rate and result.max_gap == max_gap
+  claim result.feeds.map(feed => feed.lateness) == promises
   claim every feed in result.feeds {
     every time: Int { not feed.track.has(time) }
   }
 
-  Fuser { rate, feeds: promises.map(lateness => Feed { lateness, track: Track.new(none) }) }
+  feeds = promises.map(lateness => Feed { lateness, track: Track.new(max_gap) })
+  Fuser { rate, max_gap, feeds }
 }
 
 pub fn Fuser.has_started(self) -> Bool { @first_tick < @next_tick }
 
 pub spec fn Fuser.is_certain(self, tick: Int, now: Int) -> Bool {
-  every feed in @feeds { feed.is_certain(tick_time(@rate, tick), now) }
+  time = tick_time(@rate, tick)
+  is_covered(@feeds, time) and every feed in @feeds { feed.is_certain(time, now) }
 }
 
 proof fn emitted_ticks_are_in_range(fuser: Fuser) {
@@ -122,7 +176,8 @@ pub fn is_late(time: Time, lateness: Lateness, now: Int) -> Bool {
 pub fn Fuser.receive(edit self, sensor: Size, sample: Sample) -> List<Revision> {
   require sensor < @feeds.size
   claim terminates
-  claim @rate == old @rate and @clock == old @clock and @last_arrival == @clock
+  claim @rate == old @rate and @max_gap == old @max_gap
+  claim @clock == old @clock and @last_arrival == @clock
   claim @first_tick == old @first_tick and @next_tick == old @next_tick
   claim @feeds.size == old @feeds.size
   claim @feeds[sensor].lateness == old @feeds[sensor].lateness
@@ -163,8 +218,14 @@ pub fn Fuser.receive(edit self, sensor: Size, sample: Sample) -> List<Revision> 
           == (old self).feeds[sensor].track.pose_at(tick_time(@rate, tick)))
   }
 
-  // A sample that keeps its promise never changes what has been emitted.
-  claim if not is_late(sample.time, @feeds[sensor].lateness, @clock) { result.is_empty() }
+  // A sample that keeps its promise never changes a tick that's certain, or one that's after it.
+  claim if not is_late(sample.time, @feeds[sensor].lateness, @clock) {
+    every revision in result {
+      @max_gap is not none
+        and revision.time < sample.time
+        and not (old self).feeds[sensor].is_certain(revision.time, @clock - 1)
+    }
+  }
 
   if @last_arrival < @clock { @late_sensors.clear() }
   if is_late(sample.time, @feeds[sensor].lateness, @clock) and not @late_sensors.has(sensor) {
@@ -177,6 +238,8 @@ pub fn Fuser.receive(edit self, sensor: Size, sample: Sample) -> List<Revision> 
   earlier_poses =
     List.filled_by(to - from, offset => track.pose_at(ticks.time_of(@rate, from + offset)))
   track.add(sample)
+  span = @covered else Span { first: sample.time, last: sample.time }
+  @covered = Span { first: min(span.first, sample.time), last: max(span.last, sample.time) }
   @last_arrival = @clock
 
   var revisions = List<Revision>()
@@ -198,8 +261,9 @@ pub fn Fuser.receive(edit self, sensor: Size, sample: Sample) -> List<Revision> 
     }
 
     time = ticks.time_of(@rate, tick)
-    pose = track.pose_at(time) else never
-    if earlier_poses[tick - from] == pose { continue }
+    row = track.pose_at(time)
+    if earlier_poses[tick - from] == row { continue }
+    pose = row else never
     count = @revisions_by_tick.get(tick) else 0
     number = count.checked_add(1) else panic("a tick has fewer revisions than there are samples")
     @revisions_by_tick[tick] = number
@@ -235,7 +299,7 @@ pub fn Fuser.emit(edit self) -> Frame? {
   claim terminates
   claim if result is none { identical(self, old self) }
   claim identical(@feeds, old @feeds) and @rate == old @rate and @clock == old @clock
-  claim @last_arrival == old @last_arrival
+  claim @max_gap == old @max_gap and @last_arrival == old @last_arrival
 
   claim every tick: Int { @revision_count(tick) == (old self).revision_count(tick) }
   claim if result is some(frame) { @revision_count(frame.tick) == 0 }
@@ -292,8 +356,9 @@ pub fn Fuser.emit(edit self) -> Frame? {
   if @last_arrival >= @clock { return none }
   tick = if @has_started() { @next_tick } else { try @earliest_tick() }
   time = ticks.time_of(@rate, tick)
+  if not (@covered?.has(time) else false) { return none }
   (slowest, certain_from) = try last_to_be_certain(@feeds, time, @clock)
-  poses = @feeds.map(feed => feed.track.pose_at(time) else never)
+  poses = @feeds.map(feed => feed.track.pose_at(time))
 
   if not @has_started() { @first_tick = tick }
   @next_tick = tick + 1
@@ -317,14 +382,20 @@ fn Fuser.late_sensor_for(self, time: Int) -> Size? {
   none
 }
 
-// Returns the first tick that has a sample of every sensor at or before it, going by those so far.
+// Returns the first tick that has a sample at or before it, going by those so far. With no longest
+// gap, it needs one from every sensor.
 fn Fuser.earliest_tick(self) -> Int? {
   claim if result is some(tick) { ticks.is_in_range(@rate, tick) }
   claim every tick: Int {
     (result is some(earliest) and earliest <= tick)
-      == every feed in @feeds { feed.track.has_by(tick_time(@rate, tick)) }
+      == if @max_gap is none {
+        every feed in @feeds { feed.track.has_by(tick_time(@rate, tick)) }
+      } else {
+        any feed in @feeds { feed.track.has_by(tick_time(@rate, tick)) }
+      }
   }
 
+  if @max_gap is not none { return ticks.first_from(@rate, (try @covered).first) }
   var start = -ticks.max_time
   for feed in @feeds {
     first = try feed.track.at_or_after(-ticks.max_time)
@@ -345,7 +416,7 @@ spec fn is_last_to_be_certain(feeds: [Feed], sensor: Size, time: Int) -> Bool {
 // Returns the sensor whose neighbours of `time` are the last to become certain, and when they do.
 // Returns none unless that's before `clock`.
 fn last_to_be_certain(feeds: [Feed], time: Int, clock: Int) -> (Size, Int)? {
-  require feeds.size > 0
+  require feeds.size > 0, time <= 2 * ticks.max_time
   claim if result is some((_, from)) {
     from < clock and every feed in feeds { feed.is_certain(time, from) }
   }

@@ -1,7 +1,9 @@
 import ./helpers { turned }
 
 // Has a tick every 100 microseconds.
-fn fuser_with(promises: [Lateness]) -> Fuser { Fuser.new(10_000, promises) }
+fn fuser_with(promises: [Lateness], max_gap: MaxGap? = none) -> Fuser {
+  Fuser.new(10_000, max_gap, promises)
+}
 
 // Returns the tick and the number of each revision that the sample causes.
 fn Fuser.revised_by(
@@ -101,4 +103,21 @@ test "a late sample that changes no pose revises nothing" {
   expect fuser.revised_by(1000, 0, -500, 99.0) == []  // It's before the stream's start.
   expect fuser.revised_by(1000, 0, 650, 99.0) == []   // Its ticks haven't been emitted yet.
   expect fuser.ticks_before(9000) == []
+}
+
+test "with a longest gap, a silent sensor holds up a tick only while it could still get a pose" {
+  var fuser = fuser_with([10us, 20us], 250us)
+  for sensor in 0..2 { fuser.deliver(0, sensor, 0, 0.0) }
+  fuser.deliver(0, 0, 400, 0.0)
+  expect fuser.ticks_before(9000) == [(0, 20), (1, 270), (2, 270), (3, 320), (4, 420)]
+}
+
+test "an empty row is revised when it gets a pose, and not before" {
+  var fuser = fuser_with([10us], 150us)
+  fuser.deliver(0, 0, 0, 0.0)
+  fuser.deliver(0, 0, 400, 0.0)
+  expect fuser.ticks_before(1000).size == 5
+  expect fuser.revised_by(1000, 0, 240, 0.0) == []
+  expect fuser.revised_by(1001, 0, 90, 0.0) == [(1, 1), (2, 1)]
+  expect fuser.revised_by(1002, 0, 300, 0.0) == [(3, 1)]
 }

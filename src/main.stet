@@ -10,6 +10,7 @@ import ./replay { Arrival, Sensor }
 import ./summary { Summary }
 import ./ticks { Rate }
 import ./timeline
+import ./track { MaxGap }
 
 // Replays a log of orientation samples, and emits each sensor's pose at fixed event-time ticks.
 // The log is CSV, with the columns arrival_us, sensor, event_us, w, x, y and z.
@@ -17,6 +18,7 @@ data Options {
   log: cli.FileOrDash,  // the log of arrivals, or - for standard input
   rate: Rate,           // ticks per second, such as 60 or 29.97
   lateness: Promises,   // a sensor and its promised maximum lateness, such as hip=20ms
+  max_gap: MaxGap?,     // the longest gap to interpolate across, past which a sensor is missing
   out: cli.File?,       // where to save the pose stream, which is otherwise printed
   timeline: cli.File?,  // where to save an SVG timeline of when each tick became final
 }
@@ -32,6 +34,7 @@ Options is cli.Cli {
   log as "LOG",
   rate as "-r --rate HZ",
   lateness as "-l --lateness SENSOR=TIME",
+  max_gap as "-g --max-gap TIME",
   out as "-o --out FILE",
   timeline as "-t --timeline FILE"
 }
@@ -91,7 +94,7 @@ fn run(options: Options) {
   var summary = Summary.new(), finality = Finality.new(timeline.max_columns)
   io.save_or_print(options.out?.path(), add => {
     add(pose_stream.header)
-    _ = replay.replay(options.rate, sensors, arrivals, event => {
+    _ = replay.replay(options.rate, options.max_gap, sensors, arrivals, event => {
       summary.add(event)
       finality.add(event)
       add(pose_stream.rows(event, sensors))

@@ -142,6 +142,18 @@ test "bad options are refused" with scenarios {
   })
 }
 
+test "a longest gap is written like a lateness" with scenarios {
+  with_tool(() => {
+    expect run_command("log {small_options} --max-gap=-1us") == refusal(
+      2,
+      "--max-gap has to be a length of time, such as 250ms, 30s or 1h30m (see --help)",
+    )
+    expect run_command("log {small_options} -g {each("-1ms", "5", "soon", "")}").exit_code == 2
+    expect run_command("log {small_options} -g {each("20ms", "0.02s", "1h")}").stdout
+      == small_stream
+  })
+}
+
 test "a file that can't be read or written is reported" with scenarios {
   with_tool(() => {
     expect run_command("gone {small_options}") == refusal(2, "\"gone\": no such file or folder")

@@ -6,7 +6,8 @@ import ./replay { Event, Sensor }
 
 pub const header = "emitted_us,tick,tick_us,revision,sensor,w,x,y,z\n"
 
-// A new tick has a row for every sensor. A revision has one, for the sensor whose pose changed.
+// A new tick has a row for every sensor. A revision has one, for the sensor whose pose changed. A
+// missing sensor's row has empty parts.
 pub fn rows(event: Event, sensors: [Sensor]) -> Text {
   var writer = csv.Writer.for_programs(',', line_ending: :lf)
   match event {
@@ -21,9 +22,14 @@ pub fn rows(event: Event, sensors: [Sensor]) -> Text {
   writer.take_text()
 }
 
-fn write_row(edit writer: csv.Writer, numbers: [Int; 4], sensor: Sensor, pose: Pose) {
+fn write_row(edit writer: csv.Writer, numbers: [Int; 4], sensor: Sensor, row: Pose?) {
   for number in numbers { writer.write_cell("{number}") }
   writer.write_cell(sensor.name)
-  for part in [pose.w, pose.x, pose.y, pose.z] { writer.write_cell(part.text()) }
+  if row is some(pose) {
+    for part in [pose.w, pose.x, pose.y, pose.z] { writer.write_cell(part.text()) }
+  } else {
+    for _ in 0..4 { writer.write_cell("") }
+  }
+
   writer.end_row()
 }

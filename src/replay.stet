@@ -5,9 +5,9 @@ part proofs/replay
 
 import ./fuser { Feed, Frame, Fuser, Lateness, Revision, is_late }
 import ./orientation { Pose }
-import ./stream { Stream, count_for, has_sample, is_current, is_pose_in, latest_pose }
+import ./stream { Stream, count_for, has_sample, is_current, is_row_in, is_settled, latest_pose }
 import ./ticks { Rate, Time, tick_time }
-import ./track { Sample, Track }
+import ./track { MaxGap, Sample, Track }
 
 pub data Sensor { name: Text, lateness: Lateness }
 
@@ -29,12 +29,15 @@ pub spec fn is_log_of(arrivals: [Arrival], sensors: [Sensor]) -> Bool {
 // Passes each event to `handle` as it happens, by way of a Stream, which holds it to the rules.
 pub fn replay<E>(
   rate: Rate,
+  max_gap: MaxGap?,
   sensors: [Sensor],
   arrivals: [Arrival],
   handle: fn(Event) fails E,
 ) -> Stream {
   proved require sensors.size > 0 and is_log_of(arrivals, sensors)
-  claim if succeeds { result.rate == rate and result.sensors == sensors }
+  claim if succeeds {
+    result.rate == rate and result.max_gap == max_gap and result.sensors == sensors
+  }
 
   // Every arrival is taken in once, and in order.
   claim if succeeds { identical(result.log, arrivals) }
@@ -44,15 +47,16 @@ pub fn replay<E>(
     every now: Int { result.has_none_due(now) }
   }
 
-  // The last pose for each tick and sensor is the one that the whole log gives.
+  // The last row for each tick and sensor is the one that the whole log gives.
   claim if succeeds { result.is_up_to_date() }
 
-  var fuser = Fuser.new(rate, sensors.map(sensor => sensor.lateness))
-  var stream = Stream.new(rate, sensors)
+  var fuser = Fuser.new(rate, max_gap, sensors.map(sensor => sensor.lateness))
+  var stream = Stream.new(rate, max_gap, sensors)
   for position, arrival in arrivals {
     // The fuser's state is just what the stream's history implies.
     invariant is_in_step(fuser, stream)
     invariant stream.rate == rate
+      and stream.max_gap == max_gap
       and stream.sensors == sensors
       and identical(stream.log, arrivals[..position])
 
@@ -71,6 +75,7 @@ fn emit_before<E>(edit fuser: Fuser, edit stream: Stream, time: Int, handle: fn(
   claim if succeeds { is_in_step(fuser, stream) and fuser.clock == time }
   claim if succeeds and fuser.last_arrival < time { stream.has_none_due(time - 1) }
   claim stream.rate == old stream.rate
+    and stream.max_gap == old stream.max_gap
     and stream.sensors == old stream.sensors
     and identical(stream.log, old stream.log)
 
@@ -81,7 +86,7 @@ fn emit_before<E>(edit fuser: Fuser, edit stream: Stream, time: Int, handle: fn(
     proof agree_on_certainty(fuser, stream)
     proof stamps_never_go_back(fuser, stream, frame)
     prove every sensor, pose in frame.poses {
-      is_pose_in(stream.log, sensor, frame.time, pose)
+      is_row_in(stream.log, stream.max_gap, sensor, frame.time, pose)
     } by {
       agree_on_a_pose(fuser.feeds, stream.log, sensor, frame.time, pose)
     }
@@ -99,6 +104,7 @@ fn receive<E>(edit fuser: Fuser, edit stream: Stream, arrival: Arrival, handle: 
   proved require if fuser.last_arrival < arrival.at { stream.has_none_due(arrival.at - 1) }
   claim if succeeds { is_in_step(fuser, stream) and fuser.clock == arrival.at }
   claim stream.rate == old stream.rate
+    and stream.max_gap == old stream.max_gap
     and stream.sensors == old stream.sensors
     and identical(stream.log, old stream.log + [arrival])
 

@@ -4,19 +4,20 @@ import ./fuser { Frame, Revision }
 import ./orientation { Pose }
 import ./replay { Arrival, Event, Sensor }
 import ./ticks { Rate, tick_time }
-import ./track { Sample, is_interpolated }
+import ./track { MaxGap, Sample, is_bridged, is_interpolated }
 
 // What has been taken in and passed on so far. Only proofs keep the lists, so they cost nothing.
 pub type Stream {
   pub readonly rate: Rate,
+  pub readonly max_gap: MaxGap?,
   pub readonly sensors: ProofOnly<List<Sensor>>,
   pub readonly log: ProofOnly<List<Arrival>> = proof_only([]),
   pub readonly frames: ProofOnly<List<Frame>> = proof_only([]),
   pub readonly revisions: ProofOnly<List<Revision>> = proof_only([]),
 }
 
-pub fn Stream.new(rate: Rate, sensors: [Sensor]) -> Stream {
-  Stream { rate, sensors: proof_only(sensors) }
+pub fn Stream.new(rate: Rate, max_gap: MaxGap?, sensors: [Sensor]) -> Stream {
+  Stream { rate, max_gap, sensors: proof_only(sensors) }
 }
 
 pub fn Stream.take_in(edit self, arrival: Arrival) {
@@ -49,7 +50,12 @@ pub fn Stream.emit<E>(edit self, take frame: Frame, handle: fn(Event) fails E) {
     or not @is_certain(frame.tick, frame.emitted_at - 1)
 
   proved require frame.poses.size == @sensors.size
-  proved require every sensor, pose in frame.poses { is_pose_in(@log, sensor, frame.time, pose) }
+  proved require every sensor, pose in frame.poses {
+    is_row_in(@log, @max_gap, sensor, frame.time, pose)
+  }
+
+  // With no longest gap, no row is empty.
+  proved require @max_gap is not none or every pose in frame.poses { pose is not none }
 
   @frames = proof_only(@frames + [frame])
   handle(:emitted(frame))
@@ -64,13 +70,13 @@ pub fn Stream.revise<E>(edit self, revision: Revision, handle: fn(Event) fails E
   }
 
   proved require revision.number == count_for(revision.tick, @revisions) + 1
-  proved require is_pose_in(@log, revision.sensor, revision.time, revision.pose)
+  proved require is_row_in(@log, @max_gap, revision.sensor, revision.time, revision.pose)
 
-  // It comes from the sample that has just arrived, which is late.
+  // It comes from the sample that has just arrived. With no longest gap, that sample is late.
   proved require @log.last() is some(cause)
     and cause.at == revision.emitted_at
     and cause.sensor == revision.sensor
-    and @is_late(cause)
+    and (@is_late(cause) or (@max_gap is not none and revision.time < cause.sample.time))
   proved require @is_not_past(revision.emitted_at)
 
   @revisions = proof_only(@revisions + [revision])
@@ -88,13 +94,36 @@ pub spec fn Stream.is_next(self, tick: Int) -> Bool {
   if @frames.last() is some(last) { tick == last.tick + 1 } else { true }
 }
 
-// True if every sensor has a sample on each side of the tick, and once `now` has passed, only a
-// late sample could be nearer than those, or replace one.
+// True if the rig has a sample on each side of the tick, and once `now` has passed, only a late
+// sample could change one of its rows.
 pub spec fn Stream.is_certain(self, tick: Int, now: Int) -> Bool {
   time = tick_time(@rate, tick)
-  every position, sensor in @sensors {
-    has_sample(@log, position, -ticks.max_time, time)
-      and has_sample(@log, position, time, now - sensor.lateness.micros())
+  has_both_sides(@log, time) and every position, sensor in @sensors {
+    is_settled(@log, @max_gap, position, time, now - sensor.lateness.micros())
+  }
+}
+
+pub spec fn has_both_sides(log: [Arrival], time: Int) -> Bool {
+  (any arrival in log { arrival.sample.time <= time })
+    and any arrival in log { arrival.sample.time >= time }
+}
+
+// True if no sample with an event time after `horizon` could change the sensor's row at `time`.
+// Either its next sample is no later than that, or its previous one is too far back to reach past
+// it. With no longest gap, it needs a sample on each side.
+pub spec fn is_settled(
+  log: [Arrival],
+  max_gap: MaxGap?,
+  sensor: Int,
+  time: Int,
+  horizon: Int,
+) -> Bool {
+  if max_gap is some(gap) {
+    time <= horizon
+      and (has_sample(log, sensor, time, horizon)
+        or not has_sample(log, sensor, horizon - gap.micros() + 1, time))
+  } else {
+    has_sample(log, sensor, -ticks.max_time, time) and has_sample(log, sensor, time, horizon)
   }
 }
 
@@ -111,12 +140,11 @@ pub spec fn Stream.is_late(self, arrival: Arrival) -> Bool {
     and arrival.at - arrival.sample.time > sensor.lateness.micros()
 }
 
-// True if the latest pose of every tick and sensor is what the log so far gives.
+// True if the last row of every tick and sensor is what the log so far gives.
 pub spec fn Stream.is_up_to_date(self) -> Bool {
   every frame in @frames {
     every sensor in 0..@sensors.size {
-      latest_pose(frame, sensor, @revisions) is some(pose)
-        and is_pose_in(@log, sensor, frame.time, pose)
+      is_row_in(@log, @max_gap, sensor, frame.time, latest_pose(frame, sensor, @revisions))
     }
   }
 }
@@ -125,22 +153,42 @@ pub spec fn count_for(tick: Int, revisions: [Revision]) -> Int {
   revisions.count(revision => revision.tick == tick)
 }
 
-// Returns the pose in the stream's last row for this tick and sensor.
+// Returns the pose in the stream's last row for this tick and sensor, or none if that's empty.
 pub spec fn latest_pose(frame: Frame, sensor: Int, revisions: [Revision]) -> Pose? {
-  last = revisions.last() else return frame.poses.get(sensor)
+  last = revisions.last() else return try frame.poses.get(sensor)
   if last.tick == frame.tick and last.sensor == sensor { return last.pose }
   latest_pose(frame, sensor, revisions[..revisions.size - 1])
 }
 
-// True if `pose` is interpolated between the sensor's nearest samples on either side of `time`.
-pub spec fn is_pose_in(log: [Arrival], sensor: Int, time: Int, pose: Pose) -> Bool {
+// True if `row` is interpolated between the sensor's nearest samples on either side of `time`,
+// which are no more than the longest gap apart. It's empty only if there are no such samples.
+pub spec fn is_row_in(
+  log: [Arrival],
+  max_gap: MaxGap?,
+  sensor: Int,
+  time: Int,
+  row: Pose?,
+) -> Bool {
   opaque
+  pose = row else return not has_pose(log, max_gap, sensor, time)
   any before: Sample, after: Sample {
     is_current(log, sensor, before)
       and is_current(log, sensor, after)
       and not has_sample(log, sensor, before.time + 1, time)
       and not has_sample(log, sensor, time, after.time - 1)
+      and is_bridged(max_gap, before.time, after.time)
       and is_interpolated(pose, before, after, time)
+  }
+}
+
+pub spec fn has_pose(log: [Arrival], max_gap: MaxGap?, sensor: Int, time: Int) -> Bool {
+  any before in log {
+    any after in log {
+      before.sensor == sensor
+        and after.sensor == sensor
+        and before.sample.time <= time <= after.sample.time
+        and is_bridged(max_gap, before.sample.time, after.sample.time)
+    }
   }
 }
 

@@ -29,6 +29,11 @@ pub spec fn Track.has_by(self, time: Int) -> Bool {
   any before: Int { @has(before) and before <= time }
 }
 
+// True if there's a sample from `first` to `last`.
+pub spec fn Track.has_between(self, first: Int, last: Int) -> Bool {
+  any time: Int { @has(time) and first <= time <= last }
+}
+
 pub spec fn Track.holds(self, sample: Sample) -> Bool {
   identical(@samples.value_of(sample.time), some(sample.orientation))
 }
@@ -60,6 +65,11 @@ pub fn Track.new(max_gap: MaxGap?) -> Track {
 // Replaces any sample that has the same time.
 pub fn Track.add(edit self, sample: Sample) {
   claim @is_with(old self, sample)
+
+  // It never takes a pose away.
+  claim every time: Int {
+    if (old self).has_pose(time) { @has_pose(time) }
+  }
 
   // It changes no pose that another sample shields from it.
   claim every time: Int {

@@ -13,6 +13,7 @@ spec fn is_in_step(fuser: Fuser, stream: Stream) -> Bool {
 
 spec fn has_same_setup(fuser: Fuser, stream: Stream) -> Bool {
   fuser.rate == stream.rate
+    and fuser.max_gap == stream.max_gap
     and fuser.feeds.size == stream.sensors.size
     and every sensor in 0..fuser.feeds.size {
       fuser.feeds[sensor].lateness == stream.sensors[sensor].lateness
@@ -58,7 +59,7 @@ spec fn has_same_poses(feeds: [Feed], frames: [Frame], revisions: [Revision]) ->
   opaque
   every frame in frames {
     every sensor, feed in feeds {
-      latest_pose(frame, sensor, revisions) is some(pose) and feed.track.pose_at(frame.time) == pose
+      latest_pose(frame, sensor, revisions) == feed.track.pose_at(frame.time)
     }
   }
 }
@@ -87,8 +88,7 @@ proof fn agree_on_certainty(fuser: Fuser, stream: Stream) {
     spec time = tick_time(fuser.rate, tick)
     prove every sensor, feed in fuser.feeds {
       feed.is_certain(time, now)
-        == (has_sample(stream.log, sensor, -ticks.max_time, time)
-          and has_sample(stream.log, sensor, time, now - feed.lateness.micros()))
+        == is_settled(stream.log, stream.max_gap, sensor, time, now - feed.lateness.micros())
     } by {
       track_has_every_sample(fuser.feeds, stream.log, sensor)
     }
@@ -103,10 +103,10 @@ proof fn track_has_every_sample(feeds: [Feed], log: [Arrival], sensor: Int) {
   }
 }
 
-proof fn agree_on_a_pose(feeds: [Feed], log: [Arrival], sensor: Int, time: Int, pose: Pose) {
+proof fn agree_on_a_pose(feeds: [Feed], log: [Arrival], sensor: Int, time: Int, pose: Pose?) {
   require has_same_samples(feeds, log), 0 <= sensor < feeds.size
   require feeds[sensor].track.pose_at(time) == pose
-  claim is_pose_in(log, sensor, time, pose)
+  claim is_row_in(log, feeds[sensor].track.max_gap, sensor, time, pose)
 
   track_has_every_sample(feeds, log, sensor)
 }
@@ -114,17 +114,22 @@ proof fn agree_on_a_pose(feeds: [Feed], log: [Arrival], sensor: Int, time: Int, 
 proof fn is_up_to_date(feeds: [Feed], stream: Stream) {
   require feeds.size == stream.sensors.size, has_same_samples(feeds, stream.log)
   require has_same_poses(feeds, stream.frames, stream.revisions)
+  require every feed in feeds { feed.track.max_gap == stream.max_gap }
   claim stream.is_up_to_date()
 
   prove every frame in stream.frames {
     every sensor in 0..feeds.size {
-      latest_pose(frame, sensor, stream.revisions) is some(pose)
-        and is_pose_in(stream.log, sensor, frame.time, pose)
+      pose = latest_pose(frame, sensor, stream.revisions)
+      is_row_in(stream.log, stream.max_gap, sensor, frame.time, pose)
     }
   } by {
-    if latest_pose(frame, sensor, stream.revisions) is some(pose) {
-      agree_on_a_pose(feeds, stream.log, sensor, frame.time, pose)
-    }
+    agree_on_a_pose(
+      feeds,
+      stream.log,
+      sensor,
+      frame.time,
+      latest_pose(frame, sensor, stream.revisions),
+    )
   }
 }
 
@@ -184,8 +189,7 @@ proof fn poses_after_revisions(
 
   prove every frame in frames {
     every other, feed in later {
-      latest_pose(frame, other, past + batch) is some(pose)
-        and feed.track.pose_at(frame.time) == pose
+      latest_pose(frame, other, past + batch) == feed.track.pose_at(frame.time)
     }
   } by {
     if other == sensor and batch.any(revision => revision.tick == frame.tick) {
