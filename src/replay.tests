@@ -1,5 +1,6 @@
-// Compares the whole stream with a slow model of SPEC.md, which steps through every microsecond.
-// Its sensors only turn about one axis, so it works with exact angles and has no quaternions.
+// Compares the whole stream with a slow model of SPEC.md and --max-gap, which steps through every
+// microsecond. Its sensors only turn about one axis, so it works with exact angles and has no
+// quaternions.
 import random
 import ./helpers { degrees_between, turned }
 import ./orientation { Pose }
@@ -8,6 +9,7 @@ type Instant = Int where -10 <= it <= 30
 type Delay = Int where -2 <= it <= 25
 type Ninths = Int where 0 <= it < 18  // Of a turn, and twice around to get both signs.
 type Promise = Int where 0 <= it <= 8
+type Gap = Int where 0 <= it <= 12
 type Kilohertz = Int where 100 <= it <= 1000
 type SensorCount = Int where 1 <= it <= 3
 
@@ -22,27 +24,34 @@ fn Angle.is_same_as(self, other: Angle) -> Bool {
 }
 
 data Label { emitted_at: Int, tick: Int, time: Int, revision: Int, sensor: Int }
-data Emitted { tick: Int, revision: Int, angles: List<Angle> }
+data Emitted { at: Int, tick: Int, revision: Int, angles: List<Angle?> }
 
 type Model {
   kilohertz: Int,
+  max_gap: Gap?,
   promises: List<Int>,
   degrees: Map<(Int, Int), Int> = Map(),  // By sensor and event time.
   emitted: List<Emitted> = [],
-  stream: List<(Label, Angle)> = [],
+  stream: List<(Label, Angle?)> = [],
+  late: List<(Int, Int, Int)> = [],  // Each late sample's sensor, event time and arrival.
 }
 
 fn Model.time_of(self, tick: Int) -> Int { (tick * 1000).floor_div(@kilohertz) }
 
-fn Model.neighbours(self, sensor: Int, tick: Int) -> (Int, Int)? {
-  times = @degrees.keys().filter(key => key.0 == sensor).map(key => key.1)
+fn Model.times_of(self, sensor: Int) -> List<Int> {
+  @degrees.keys().filter(key => key.0 == sensor).map(key => key.1)
+}
+
+// Returns the two of these times that the tick's pose would be made from.
+fn Model.neighbours(self, times: [Int], tick: Int) -> (Int, Int)? {
   before = try times.filter(time => time <= @time_of(tick)).max()
   after = try times.filter(time => time >= @time_of(tick)).min()
+  if @max_gap is some(gap) and after - before > gap { return none }
   (before, after)
 }
 
-fn Model.angle(self, sensor: Int, tick: Int) -> Angle {
-  (before, after) = @neighbours(sensor, tick) else panic("the tick has been emitted")
+fn Model.angle(self, sensor: Int, tick: Int) -> Angle? {
+  (before, after) = try @neighbours(@times_of(sensor), tick)
   start = @degrees[(sensor, before)]
   shorter_turn = (@degrees[(sensor, after)] - start + 180).floor_mod(360) - 180
   span = max(after - before, 1)
@@ -50,10 +59,28 @@ fn Model.angle(self, sensor: Int, tick: Int) -> Angle {
 }
 
 fn Model.is_certain(self, tick: Int, now: Int) -> Bool {
+  if @max_gap is some(gap) { return @is_certain_within(gap, tick, now) }
   for sensor, promise in @promises {
-    (before, after) = @neighbours(sensor, tick) else return false
+    (before, after) = @neighbours(@times_of(sensor), tick) else return false
     for time in before..=after {
       if now + 1 - time <= promise { return false }
+    }
+  }
+
+  true
+}
+
+// Tries each sample that could still arrive on time, in place of working out a deadline.
+fn Model.is_certain_within(self, gap: Int, tick: Int, now: Int) -> Bool {
+  time = @time_of(tick)
+  all = @degrees.keys().map(key => key.1)
+  if not (all.any(other => other <= time) and all.any(other => other >= time)) { return false }
+  for sensor, promise in @promises {
+    for newcomer in max(now + 1 - promise, time - gap)..=time + gap {
+      if @neighbours(@times_of(sensor) + [newcomer], tick) is some((before, after))
+          and (before == newcomer or after == newcomer) {
+        return false
+      }
     }
   }
 
@@ -68,14 +95,29 @@ fn Model.write(edit self, now: Int, state: Emitted, sensor: Int) {
 
 fn Model.receive(edit self, now: Int, sensor: Int, sent: Sent) {
   @degrees[(sensor, sent.time)] = sent.ninths * 40
+  is_late = sent.delay > @promises[sensor]
+  if is_late { @late.push((sensor, sent.time, now)) }
   for index in 0..@emitted.size {
     angle = @angle(sensor, @emitted[index].tick)
-    if angle.is_same_as(@emitted[index].angles[sensor]) { continue }
-    expect sent.delay > @promises[sensor]
+    is_same = match (angle, @emitted[index].angles[sensor]) {
+      (some(new), some(earlier)) => new.is_same_as(earlier)
+      (none, none) => true
+      else => false
+    }
+
+    if is_same { continue }
+    expect is_late or @follows_a_late_one(sensor, sent.time, @emitted[index])
     @emitted[index].angles[sensor] = angle
     @emitted[index].revision += 1
     @write(now, @emitted[index], sensor)
   }
+}
+
+fn Model.follows_a_late_one(self, sensor: Int, event: Int, state: Emitted) -> Bool {
+  time = @time_of(state.tick)
+  @max_gap is not none
+    and time < event
+    and @late.any(((sender, earlier, at)) => sender == sensor and earlier < time and at > state.at)
 }
 
 fn Model.emit(edit self, now: Int) {
@@ -83,14 +125,19 @@ fn Model.emit(edit self, now: Int) {
     is_next = if @emitted.last() is some(last) { tick == last.tick + 1 } else { true }
     if not (is_next and @is_certain(tick, now)) { continue }
     angles = List.filled_by(@promises.size, sensor => @angle(sensor, tick))
-    state = Emitted { tick, revision: 0, angles }
+    state = Emitted { at: now, tick, revision: 0, angles }
     for sensor in 0..@promises.size { @write(now, state, sensor) }
     @emitted.push(state)
   }
 }
 
-fn modelled_stream(kilohertz: Int, promises: [Promise], log: [Sent]) -> List<(Label, Angle)> {
-  var model = Model { kilohertz, promises: promises.map(promise => Int(promise)) }
+fn modelled_stream(
+  kilohertz: Int,
+  max_gap: Gap?,
+  promises: [Promise],
+  log: [Sent],
+) -> List<(Label, Angle?)> {
+  var model = Model { kilohertz, max_gap, promises: promises.map(promise => Int(promise)) }
   for now in -12..=55 {
     for sent in log {
       if sent.time + sent.delay == now { model.receive(now, sent.sensor % promises.size, sent) }
@@ -102,7 +149,12 @@ fn modelled_stream(kilohertz: Int, promises: [Promise], log: [Sent]) -> List<(La
   model.stream
 }
 
-fn real_stream(kilohertz: Kilohertz, promises: [Promise], log: [Sent]) -> List<(Label, Pose)> {
+fn real_stream(
+  kilohertz: Kilohertz,
+  max_gap: Gap?,
+  promises: [Promise],
+  log: [Sent],
+) -> List<(Label, Pose?)> {
   sensors = promises.map(promise => Sensor { name: "any", lateness: promise * 1us })
   arrivals = log.map(sent => Arrival {
     at: sent.time + sent.delay,
@@ -110,13 +162,12 @@ fn real_stream(kilohertz: Kilohertz, promises: [Promise], log: [Sent]) -> List<(
     sample: Sample { time: sent.time, orientation: turned(F64(sent.ninths * 40)) },
   })
 
-  var stream = List<(Label, Pose)>()
+  var stream = List<(Label, Pose?)>()
   rate: Rate = ticks.Hertz.units(kilohertz * 1_000_000_000)
-  _ = replay(rate, none, sensors, arrivals.sorted_by(arrival => arrival.at), event => match event {
+  limit = max_gap.map(gap => MaxGap(gap * 1us))
+  _ = replay(rate, limit, sensors, arrivals.sorted_by(arrival => arrival.at), event => match event {
     :emitted(Frame { emitted_at, tick, time, poses, .. }) => for sensor, pose in poses {
-      stream.push(
-        (Label { emitted_at, tick, time, revision: 0, sensor }, pose else panic("no row is empty"))
-      )
+      stream.push((Label { emitted_at, tick, time, revision: 0, sensor }, pose))
     }
     :revised(Revision { emitted_at, tick, time, number, sensor, pose }) => {
       stream.push((Label { emitted_at, tick, time, revision: number, sensor }, pose))
@@ -127,13 +178,20 @@ fn real_stream(kilohertz: Kilohertz, promises: [Promise], log: [Sent]) -> List<(
 }
 
 // Returns the number of revisions.
-fn expect_same_streams(kilohertz: Kilohertz, promises: [Promise], log: [Sent]) -> Int {
-  real = real_stream(kilohertz, promises, log)
-  modelled = modelled_stream(kilohertz, promises, log)
+fn expect_same_streams(
+  kilohertz: Kilohertz,
+  max_gap: Gap?,
+  promises: [Promise],
+  log: [Sent],
+) -> Int {
+  real = real_stream(kilohertz, max_gap, promises, log)
+  modelled = modelled_stream(kilohertz, max_gap, promises, log)
   expect real.map(row => row.0) == modelled.map(row => row.0)
-  for index, (_, angle) in modelled {
+  expect real.map(row => row.1 is none) == modelled.map(row => row.1 is none)
+  for index, (_, row) in modelled {
+    (some(angle), some(pose)) = (row, real[index].1) else continue
     expected = turned(F64(angle.numerator) / F64(angle.denominator)).pose()
-    expect degrees_between(real[index].1, expected) < 1e-6
+    expect degrees_between(pose, expected) < 1e-6
   }
 
   real.count(row => row.0.revision > 0)
@@ -141,17 +199,20 @@ fn expect_same_streams(kilohertz: Kilohertz, promises: [Promise], log: [Sent]) -
 
 test "the stream matches the model" (
   kilohertz: Kilohertz,
+  max_gap: Gap,
   promises: [Promise; 3],
   sensor_count: SensorCount,
   log: List<Sent>,
 ) {
-  _ = expect_same_streams(kilohertz, promises[..sensor_count], log)
+  _ = expect_same_streams(kilohertz, none, promises[..sensor_count], log)
+  _ = expect_same_streams(kilohertz, max_gap, promises[..sensor_count], log)
 }
 
 // Generated lists are mostly too short for three sensors to get as far as a revision.
 test "so it does on busy logs" {
+  has_max_gap = each(false, true)
   var rng = random.new(7), revisions = 0
-  for _ in 0..100 {
+  for round in 0..100 {
     promises = List.filled_by(1 + rng.below(3), _ => Promise(rng.below(9)))
     log = List.filled_by(40, _ => Sent {
       sensor: u8(rng.below(6)),
@@ -160,7 +221,8 @@ test "so it does on busy logs" {
       ninths: rng.below(18),
     })
 
-    revisions += expect_same_streams(100 + rng.below(901), promises, log)
+    max_gap = if has_max_gap { Gap.of(round % 13) } else { none }
+    revisions += expect_same_streams(100 + rng.below(901), max_gap, promises, log)
   }
 
   expect revisions > 500
