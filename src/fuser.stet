@@ -12,7 +12,7 @@ pub type Lateness = Duration where it >= 0s, "can't be negative"
 pub data Feed { lateness: Lateness, track: Track }
 
 // A tick as it's first emitted, with a pose for each sensor that isn't missing. `waited_for` is the
-// sensor whose neighbours were the last to become certain.
+// sensor whose neighbours were the last to become certain, or whose sample ended the rig's silence.
 pub data Frame { tick: Int, time: Int, emitted_at: Int, waited_for: Size, poses: List<Pose?> }
 
 // A new pose for one sensor at a tick. A tick's revisions count from 1, whichever sensors they're
@@ -29,6 +29,8 @@ pub type Fuser {
   pub readonly feeds: List<Feed>,
   // The earliest and latest event times that have arrived, from any sensor.
   covered: Span? = none,
+  // What was covered until the samples at `last_arrival` came.
+  covered_earlier: Span? = none,
   // Nothing more can arrive before this time, though it still can at this time.
   pub readonly clock: Int = -ticks.max_time,
   pub readonly last_arrival: Int = -ticks.max_time,
@@ -227,7 +229,11 @@ pub fn Fuser.receive(edit self, sensor: Size, sample: Sample) -> List<Revision> 
     }
   }
 
-  if @last_arrival < @clock { @late_sensors.clear() }
+  if @last_arrival < @clock {
+    @late_sensors.clear()
+    @covered_earlier = @covered
+  }
+
   if is_late(sample.time, @feeds[sensor].lateness, @clock) and not @late_sensors.has(sensor) {
     @late_sensors[sensor] = @feeds[sensor].certain_span(@clock - 1)
   }
@@ -363,14 +369,28 @@ pub fn Fuser.emit(edit self) -> Frame? {
   if not @has_started() { @first_tick = tick }
   @next_tick = tick + 1
 
-  // A late sample can make a tick certain at a time that has already gone by.
-  waited_for = if certain_from < @last_arrival {
+  waited_for = if certain_from <= @last_arrival and @silence_ended_by(time) is some(sensor) {
+    sensor
+  } else if certain_from < @last_arrival {
+    // A late sample can make a tick certain at a time that has already gone by.
     @late_sensor_for(time) else slowest
   } else {
     slowest
   }
 
   Frame { tick, time, emitted_at: max(certain_from, @last_arrival), waited_for, poses }
+}
+
+// If the rig lacked a sample on one side of `time` until `last_arrival`, returns a sensor that sent
+// one. With no longest gap, a tick waits for each sensor, and never just for the rig.
+fn Fuser.silence_ended_by(self, time: Int) -> Size? {
+  if @max_gap is none { return none }
+  if @covered_earlier is some(span) and time <= span.last {
+    if span.has(time) { return none }
+    return @feeds.find_where(feed => feed.track.at_or_before(time) is not none)
+  }
+
+  @feeds.find_where(feed => feed.track.at_or_after(time) is not none)
 }
 
 // Returns a sensor for which `time` wasn't certain until a late sample came, at `last_arrival`.

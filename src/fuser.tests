@@ -121,3 +121,18 @@ test "an empty row is revised when it gets a pose, and not before" {
   expect fuser.revised_by(1001, 0, 90, 0.0) == [(1, 1), (2, 1)]
   expect fuser.revised_by(1002, 0, 300, 0.0) == [(3, 1)]
 }
+
+test "a tick that waited for a silent rig names the sensor whose sample ended the wait" {
+  var fuser = fuser_with([10us, 500us, 10us], 50us)
+  for sensor in 0..3 { fuser.deliver(0, sensor, 0, 0.0) }
+
+  // The second is when the slowest sensor's promise runs out too.
+  at: Time = each(9000, 600)
+  expect fuser.ticks_before(at) == [(0, 500)]
+
+  // The first of these is late, but it's too old to end the wait.
+  fuser.deliver(at, 0, 60, 0.0)
+  fuser.deliver(at, 2, at, 0.0)
+  fuser.wait_until(at + 1)
+  expect fuser.emit()?.waited_for == 2
+}

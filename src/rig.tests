@@ -1,5 +1,6 @@
 // Runs the real main on logs like a real rig's, and compares all that it prints with a slow model
-// of SPEC.md. The sensors turn about any axis, the clocks are far from 0, and the rates are uneven.
+// of SPEC.md and --max-gap. The sensors turn about any axis, the clocks are far from 0, and the
+// rates are uneven.
 import random
 import server/scenarios { read_file, run_command }
 import ./helpers { tooltips }
@@ -44,9 +45,15 @@ fn is_same_rotation(a: Quaternion, b: Quaternion) -> Bool {
 data Line { arrival: Int, sensor: Size, event: Int, quaternion: Quaternion }
 
 // `origin` is a few ticks before any sample.
-data Rig { microhertz: Int, origin: Int, promises: List<Int>, lines: List<Line> }
+data Rig {
+  microhertz: Int,
+  origin: Int,
+  promises: List<Int>,
+  lines: List<Line>,
+  max_gap: Int? = none,
+}
 
-data Row { emitted_at: Int, tick: Int, revision: Int, sensor: Size, pose: Quaternion }
+data Row { emitted_at: Int, tick: Int, revision: Int, sensor: Size, pose: Quaternion? }
 
 const trillion = 1_000_000_000_000
 
@@ -64,22 +71,46 @@ fn neighbours(arrived: [Line], sensor: Size, time: Int) -> (Line, Line)? {
 }
 
 fn Rig.is_certain(self, arrived: [Line], sensor: Size, tick: Int, now: Int) -> Bool {
-  neighbours(arrived, sensor, @time_of(tick)) is some((_, after))
-    and after.event + @promises[sensor] <= now
+  time = @time_of(tick)
+  if @max_gap is some(gap) {
+    events = arrived.filter(line => line.sensor == sensor).map(line => line.event)
+    recent = events.filter(event => time - gap < event < time).max()
+    awaited = if recent is some(previous) and not events.has(time) {
+      (events.filter(event => event > time) + [previous + gap]).min() else panic("it has one")
+    } else {
+      time
+    }
+
+    return awaited + @promises[sensor] <= now
+  }
+
+  neighbours(arrived, sensor, time) is some((_, after)) and after.event + @promises[sensor] <= now
 }
 
-fn Rig.pose(self, arrived: [Line], sensor: Size, tick: Int) -> Quaternion {
+fn surrounds(arrived: [Line], time: Int) -> Bool {
+  arrived.any(line => line.event <= time) and arrived.any(line => line.event >= time)
+}
+
+fn Rig.pose(self, arrived: [Line], sensor: Size, tick: Int) -> Quaternion? {
   time = @time_of(tick)
-  (before, after) = neighbours(arrived, sensor, time) else panic("the tick is certain")
+  (before, after) = try neighbours(arrived, sensor, time)
+  if @max_gap is some(gap) and after.event - before.event > gap { return none }
   fraction = F64(time - before.event) / F64(max(after.event - before.event, 1))
   part_way(unit(before.quaternion), unit(after.quaternion), fraction)
 }
 
 // Visits each moment at which a sample arrives or a promise runs out.
 fn Rig.modelled_rows(self) -> List<Row> {
-  deadlines = @lines.map(line => line.event + @promises[line.sensor])
-  moments = Set.of(deadlines + @lines.map(line => line.arrival)).keys().sorted()
   start = Int((i128(@origin) * @microhertz).floor_div(trillion))
+  var deadlines = @lines.map(line => line.event + @promises[line.sensor])
+  if @max_gap is some(gap) {
+    deadlines += deadlines.map(deadline => deadline + gap)
+    for tick in start..start + 2 * periods {
+      deadlines += @promises.map(promise => @time_of(tick) + promise)
+    }
+  }
+
+  moments = Set.of(deadlines + @lines.map(line => line.arrival)).keys().sorted()
   sensors = List.filled_by(@promises.size, sensor => Size(sensor))
   var arrived = List<Line>(), emitted = List<Int>(), rows = List<Row>()
   for now in moments {
@@ -89,7 +120,8 @@ fn Rig.modelled_rows(self) -> List<Row> {
         own = rows.filter(row => row.tick == tick)
         latest = own.last_where(row => row.sensor == line.sensor) else panic("it was emitted")
         pose = @pose(arrived, line.sensor, tick)
-        if is_same_rotation(pose, latest.pose) { continue }
+        if pose is none and latest.pose is none { continue }
+        if (pose, latest.pose) is (some(new), some(had)) and is_same_rotation(new, had) { continue }
         revision = own.count(row => row.revision > 0) + 1
         rows.push(Row { emitted_at: now, tick, revision, sensor: line.sensor, pose })
       }
@@ -97,9 +129,8 @@ fn Rig.modelled_rows(self) -> List<Row> {
 
     for tick in start..start + 2 * periods {
       is_next = if emitted.last() is some(last) { tick == last + 1 } else { true }
-      if not (is_next and sensors.all(sensor => @is_certain(arrived, sensor, tick, now))) {
-        continue
-      }
+      if not (is_next and surrounds(arrived, @time_of(tick))) { continue }
+      if not sensors.all(sensor => @is_certain(arrived, sensor, tick, now)) { continue }
 
       emitted.push(tick)
       for sensor in sensors {
@@ -166,20 +197,45 @@ fn Rig.log(self) -> Text {
 fn Rig.options(self) -> Text {
   var options = "--rate {@microhertz / 1_000_000}.{(@microhertz % 1_000_000).zero_pad(6)}"
   for sensor, promise in @promises { options.add(" --lateness s{sensor}={promise}us") }
+  if @max_gap is some(gap) { options.add(" --max-gap {gap}us") }
   options
 }
 
 fn Rig.expect_printed(self, printed: Str, row: Row) {
   labels = "{row.emitted_at},{row.tick},{@time_of(row.tick)},{row.revision},s{row.sensor},"
   expect printed.first_bytes(labels.size) == labels
+  pose = row.pose else {
+    expect printed == "{labels},,,"
+    return
+  }
+
   parts = printed[labels.size..].split(',').map(part => part.to_float() else panic("it's a number"))
   [w, x, y, z] = parts else panic("a pose has four parts")
-  expect is_same_rotation([w, x, y, z], row.pose)
+  expect is_same_rotation([w, x, y, z], pose)
   expect parts.first_where(part => part != 0.0) is some(leading) and leading > 0.0
 }
 
-// Each tick's bar says when it became final, and names a sensor that wasn't certain until it came
-// out.
+// Returns the sensors that the timeline may name for a tick that came out at `now`.
+fn Rig.awaited(self, tick: Int, now: Int) -> List<Size> {
+  time = @time_of(tick)
+  (earlier, newest) =
+    (@lines.filter(line => line.arrival < now), @lines.filter(line => line.arrival == now))
+  if @max_gap is not none and not surrounds(earlier, time) {
+    lacked_later = earlier.all(line => line.event < time)
+    enders =
+      newest.filter(line => if lacked_later { line.event >= time } else { line.event <= time })
+    return enders.map(line => line.sensor)
+  }
+
+  // With a longest gap, a late sample can put off a sensor's deadline to the moment that it
+  // arrives.
+  List.filled_by(@promises.size, sensor => Size(sensor)).filter(sensor => {
+    not @is_certain(earlier, sensor, tick, now - 1)
+      or not @is_certain(earlier + newest, sensor, tick, now - 1)
+  })
+}
+
+// Each tick's bar says when it became final, and names a sensor that it waited for.
 fn Rig.expect_timeline(self, svg: Str, rows: [Row]) {
   bars = tooltips(svg)
   for position, first in rows.filter(row => row.revision == 0 and row.sensor == 0) {
@@ -189,11 +245,7 @@ fn Rig.expect_timeline(self, svg: Str, rows: [Row]) {
       milliseconds(last.emitted_at - @time_of(first.tick)),
     )
     revisions = last.revision.with_noun("revision", "revisions")
-    arrived = @lines.filter(line => line.arrival < first.emitted_at)
-    awaited = List
-      .filled_by(@promises.size, sensor => Size(sensor))
-      .filter(sensor => not @is_certain(arrived, sensor, first.tick, first.emitted_at - 1))
-    allowed = awaited.map(sensor => if last.revision == 0 {
+    allowed = @awaited(first.tick, first.emitted_at).map(sensor => if last.revision == 0 {
       "Tick {first.tick}: final after {wait}, waiting for s{sensor}"
     } else {
       "Tick {first.tick}: emitted after {wait}, waiting for s{sensor}; final after {final} and {revisions}"
@@ -242,4 +294,26 @@ test "so it does at each rate on each clock, with plenty of revisions" with scen
 
     expect revisions > 100
   })
+}
+
+// The gap is often just that between two samples. At the slowest rate, it has to be long enough for
+// no time to be wild, and a sensor is only missing before its first sample and after its last.
+fn Rig.with_max_gap(self, edit rng: random.Rng) -> Rig {
+  period = trillion / @microhertz
+  (one, other) = (@lines[rng.below(@lines.size)], @lines[rng.below(@lines.size)])
+  gap = match rng.below(6) {
+    0 => 0
+    1 | 2 => (one.event - other.event).abs()
+    else => rng.below(3 * period)
+  }
+
+  Rig { ..self, max_gap: if periods * period > 1h.micros() { gap + periods * period } else { gap } }
+}
+
+test "with a longest gap, a rig's stream matches the model" (seed: u32) with scenarios {
+  var rng = random.new(seed)
+  microhertz = rng.choice(rates) else panic("there are rates")
+  origin = rng.choice(origins) else panic("there are origins")
+  rig = generated_rig(edit rng, microhertz, origin).with_max_gap(edit rng)
+  scenarios.run(main.main, autostart: false, () => { _ = rig.expect_same_as_model() })
 }
