@@ -4,7 +4,7 @@ must only panic explicitly
 
 import ./orientation { Pose }
 import ./ticks { Rate, Time, tick_time }
-import ./track { MaxGap, Sample, Track }
+import ./track { MaxGap, Sample, Track, is_bridged }
 
 // The longest that a sensor promises to take, from a sample's event time to its arrival.
 pub type Lateness = Duration where it >= 0s, "can't be negative"
@@ -279,24 +279,27 @@ pub fn Fuser.receive(edit self, sensor: Size, sample: Sample) -> List<Revision> 
   revisions
 }
 
-// Returns the range of emitted ticks that a sample at `time` would be a neighbour of.
+// Returns the range of emitted ticks that a sample at `time` would give a pose. Leaving out the
+// gaps that stay too long keeps a backlog from going over the rest of its dropout for each sample.
 fn Fuser.ticks_in_reach(self, sensor: Size, time: Time) -> (Int, Int) {
   require sensor < @feeds.size
   claim @first_tick <= result.0 <= result.1 and (result.0 == result.1 or result.1 <= @next_tick)
   claim every tick in @first_tick..@next_tick {
-    (result.0 <= tick < result.1) != @feeds[sensor].track.shields(tick_time(@rate, tick), time)
+    (result.0 <= tick < result.1) == @feeds[sensor].track.is_in_reach(tick_time(@rate, tick), time)
   }
 
   track = @feeds[sensor].track
-  var from = @first_tick, to = @next_tick
-  if track.at_or_before(time - 1) is some(before) {
-    from = max(from, ticks.first_from(@rate, before.time + 1))
+  var first: Int = time, last: Int = time
+  if track.at_or_before(time - 1) is some(before) and is_bridged(@max_gap, before.time, time) {
+    first = before.time + 1
   }
 
-  if track.at_or_after(time + 1) is some(after) {
-    to = min(to, ticks.first_from(@rate, after.time))
+  if track.at_or_after(time + 1) is some(after) and is_bridged(@max_gap, time, after.time) {
+    last = after.time - 1
   }
 
+  from = max(@first_tick, ticks.first_from(@rate, first))
+  to = min(@next_tick, ticks.first_from(@rate, last + 1))
   (from, max(from, to))
 }
 

@@ -136,3 +136,12 @@ test "a tick that waited for a silent rig names the sensor whose sample ended th
   fuser.wait_until(at + 1)
   expect fuser.emit()?.waited_for == 2
 }
+
+test "a sample of a backlog doesn't go over the ticks that stay empty" {
+  var fuser = fuser_with([10us], 250us)
+  fuser.deliver(0, 0, 0, 0.0)
+  fuser.deliver(0, 0, 5000, 0.0)
+  expect fuser.ticks_before(9000).size == 51
+  expect [250, 2500, 4750].map(time => fuser.ticks_in_reach(0, time))
+    == [(1, 3), (25, 26), (48, 50)]
+}

@@ -45,6 +45,16 @@ pub spec fn Track.shields(self, time: Int, newcomer: Int) -> Bool {
   }
 }
 
+// True if a sample at `newcomer` would be one of the two that the pose at `time` is made from.
+pub spec fn Track.is_in_reach(self, time: Int, newcomer: Time) -> Bool {
+  not @shields(time, newcomer)
+    and (time == newcomer or any other: Time {
+      @has(other)
+        and min(other, newcomer) <= time <= max(other, newcomer)
+        and is_bridged(@max_gap, min(other, newcomer), max(other, newcomer))
+    })
+}
+
 // True if this is `earlier` with `sample` added, in place of any that has the same time.
 pub spec fn Track.is_with(self, earlier: Track, sample: Sample) -> Bool {
   @max_gap == earlier.max_gap
@@ -71,11 +81,13 @@ pub fn Track.add(edit self, sample: Sample) {
     if (old self).has_pose(time) { @has_pose(time) }
   }
 
-  // It changes no pose that another sample shields from it.
+  // It changes no pose that's out of its reach.
   claim every time: Int {
-    if (old self).shields(time, sample.time) { @pose_at(time) == (old self).pose_at(time) }
+    if not (old self).is_in_reach(time, sample.time) { @pose_at(time) == (old self).pose_at(time) }
   } by {
-    shielded_pose_stays(old self, self, sample.time, time)
+    if (old self).shields(time, sample.time) {
+      shielded_pose_stays(old self, self, sample.time, time)
+    }
   }
 
   _ = @samples.put(sample.time, sample.orientation)

@@ -48,3 +48,22 @@ awk 'BEGIN {
 "$PROGRAM" reversed.csv --rate 60 --lateness arm=500s --out poses.csv
 counts=$(check_stream 60 500000000)
 [ "$counts" = "30001 0" ] || { echo "the reversed log gave $counts"; exit 1; }
+
+# A knee drops out for twenty minutes, and then sends what it missed, oldest first. If each sample
+# went over the rest of the gap, this would take many minutes.
+awk 'BEGIN {
+  print "arrival_us,sensor,event_us,w,x,y,z"
+  for (step = 0; step <= 122000; step++) {
+    time = step * 10000
+    printf "%d,hip,%d,1,0,0,0\n", time, time
+    is_missed = step > 1000 && step < 121000
+    printf "%d,knee,%d,1,%d,0,0\n", is_missed ? 1215000000 + step : time, time, step % 7
+  }
+}' > backlog.csv
+
+timeout 60 "$PROGRAM" backlog.csv --rate 60 -l hip=20ms -l knee=20ms --max-gap 100ms --out poses.csv
+counts=$(check_stream 60 20000)
+
+# Each of the 71,999 empty rows is filled. The last five are filled once 100 ms of the gap is left,
+# and the samples after that revise them 2 + 4 + 5 + 7 + 9 more times.
+[ "$counts" = "73201 72026" ] || { echo "the backlog gave $counts"; exit 1; }
