@@ -3,7 +3,7 @@ import csv
 import ./orientation { Orientation }
 import ./replay { Arrival, Sensor, is_log_of }
 import ./ticks { Time }
-import ./track { Sample }
+import ./track { MaxGap, Sample }
 
 data Row { arrival_us: Time, sensor: Text, event_us: Time, w: F64, x: F64, y: F64, z: F64 }
 Row is csv.Csv
@@ -13,6 +13,7 @@ pub type Problem =
   | repeated_column(Text)
   | unknown_sensor(line: Int, name: Text)
   | not_a_rotation(line: Int)
+  | wild_times(earlier: Int, later: Int)
 
 pub Problem is Shown {
   fn text(self) -> LogLine {
@@ -21,6 +22,7 @@ pub Problem is Shown {
       :repeated_column(name) => "the log has more than one column named {name}"
       :unknown_sensor(line, name) => "the sensor {name} has no --lateness, on line {line}"
       :not_a_rotation(line) => "a quaternion can't be zero, infinite or NaN, on line {line}"
+      :wild_times(earlier, later) => "the event times {earlier} and {later} are more than an hour and more than --max-gap apart, with none between them"
     }
   }
 }
@@ -68,6 +70,17 @@ pub fn read(text: Str, sensors: [Sensor]) -> List<Arrival> {
   if arrivals.is_empty() { check_header(reader.names) }
   arrivals.sort_by_int(arrival => arrival.at)
   arrivals
+}
+
+// A tracker may stamp its samples 0 until its clock is set, and the stream would have an empty row
+// for every tick from then until now.
+pub fn check_event_times(arrivals: [Arrival], max_gap: MaxGap) {
+  var times = arrivals.map(arrival => arrival.sample.time)
+  times.sort_by_int(time => time)
+  for position in 1..times.size {
+    (earlier, later) = (times[position - 1], times[position])
+    if later - earlier > max(1h, max_gap).micros() { fail Problem.wild_times(earlier, later) }
+  }
 }
 
 // This is what `trim_cells` removes.

@@ -122,3 +122,28 @@ test "a damaged log is read or refused, and never panics" (position: u8, new_byt
   if new_byte is some(byte) { log[index] = byte } else { log.truncate(index) }
   _ = complaint(log.utf8_lossy())
 }
+
+const hour = 3_600_000_000
+
+// The sensors take turns.
+fn wild_pair(times: [Int], max_gap: MaxGap) -> (Int, Int)? {
+  rows =
+    List.filled_by(times.size, line => "{line},{["hip", "knee"][line % 2]},{times[line]},1,0,0,0\n")
+  arrivals = read_for_a_leg(header + rows.join(""))
+  check_event_times(arrivals, max_gap) catch :wild_times(earlier, later) { return (earlier, later) }
+  none
+}
+
+test "event times are wild only if they're more than both an hour and the longest gap apart" {
+  expect wild_pair([], 0s) is none and wild_pair([5], 0s) is none
+  expect wild_pair([0, hour], 0s) is none and wild_pair([0, hour + 1], 0s) == (0, hour + 1)
+  expect wild_pair([0, 2 * hour], 2h) is none
+  expect wild_pair([0, 2 * hour + 1], 2h) == (0, 2 * hour + 1)
+  expect wild_pair([ticks.max_time, -ticks.max_time], 1s) == (-ticks.max_time, ticks.max_time)
+}
+
+test "wild times are neighbours in event order, whichever sensors sent them" {
+  expect wild_pair([0, hour, 2 * hour], 0s) is none
+  expect wild_pair([0, 2 * hour, hour], 0s) is none
+  expect wild_pair([9 * hour, 5 * hour, 0, 7, 7], 0s) == (7, 5 * hour)
+}

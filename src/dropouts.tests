@@ -1,5 +1,5 @@
 // Runs the real main with --max-gap, on logs whose streams the owner worked out.
-import server/scenarios { run_command }
+import server/scenarios { CommandResult, read_file, run_command }
 import ./main
 import ./pose_stream
 
@@ -175,5 +175,28 @@ test "a rig that's silent for exactly an hour catches up" with scenarios {
     """
   scenarios.run(main.main, autostart: false, () => {
     _ = expect_stream("--rate 0.001 -l hip=5ms --max-gap 1ms", log, stream)
+  })
+}
+
+test "a sample from before a tracker's clock was set refuses the log" with scenarios {
+  log = """
+    arrival_us,sensor,event_us,w,x,y,z
+    1800000000001000,knee,0,1,0,0,0
+    1800000000002000,hip,1800000000000000,1,0,0,0
+    1800000000022000,hip,1800000000020000,0.8,0,0,0.6
+    1800000000023000,knee,1800000000020000,0.6,0.8,0,0
+    """
+  scenarios.run(main.main, autostart: false, () => {
+    command = "- --rate 60 -l hip=5ms -l knee=15ms"
+    outputs = each("", " --out poses --timeline t.svg")
+    expect run_command("{command} --max-gap 100ms{outputs}", input: log) == CommandResult {
+      exit_code: 1,
+      stderr: "posefuse: the event times 0 and 1800000000000000 are more than an hour and more than --max-gap apart, with none between them\n",
+    }
+
+    expect read_file("poses") is none and read_file("t.svg") is none
+
+    // Without the option, any time is believed.
+    expect run_command(command, input: log).exit_code == 0
   })
 }

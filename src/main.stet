@@ -47,13 +47,23 @@ table Failure | exit_code: u8 {
 
 data Stop { failure: Failure, message: Text }
 
-fn read_log(log: cli.FileOrDash, sensors: [Sensor]) -> List<Arrival> {
+fn read_log(log: cli.FileOrDash, sensors: [Sensor], max_gap: MaxGap?) -> List<Arrival> {
   bytes = io.reader_or_stdin(log.path()).read_all() catch e {
     fail Stop { failure: :cannot_run, message: "{e}" }
   }
 
   text = bytes.utf8() else fail Stop { failure: :bad_log, message: "the log isn't UTF-8" }
-  arrival_log.read(text, sensors) catch e { fail Stop { failure: :bad_log, message: "{e}" } }
+  arrivals = arrival_log.read(text, sensors) catch e {
+    fail Stop { failure: :bad_log, message: "{e}" }
+  }
+
+  if max_gap is some(gap) {
+    arrival_log.check_event_times(arrivals, gap) catch e {
+      fail Stop { failure: :bad_log, message: "{e}" }
+    }
+  }
+
+  arrivals
 }
 
 // Returns the file that's named, or else the one that the standard stream is redirected to.
@@ -90,7 +100,7 @@ fn run(options: Options) {
   sensors = options.lateness.map(((name, lateness)) => Sensor { name, lateness })
 
   // The whole log is checked first, so that a bad row can't leave half a stream behind.
-  arrivals = read_log(options.log, sensors)
+  arrivals = read_log(options.log, sensors, options.max_gap)
   var summary = Summary.new(), finality = Finality.new(timeline.max_columns)
   io.save_or_print(options.out?.path(), add => {
     add(pose_stream.header)
