@@ -32,6 +32,7 @@ None.
 - Samples that are exactly half a turn apart have no shorter way. The way that's taken doesn't depend on their signs, but rounding can make it depend on their lengths.
 - A tick waited for a sensor that wasn't certain until the tick came out, whether its promise was still running or its sample was late. If several weren't, the timeline names one of them.
 - With `--max-gap`, a tick that came out as soon as the rig had samples on both sides of it waited for the sensor whose sample gave it the side that it lacked. If several did so in one microsecond, the timeline names one of them.
+- With `--max-gap`, the headline for a stream with no ticks says that no tick has a sample on both sides.
 - The summary counts, and the timeline marks, the ticks whose last row for a sensor is empty. A mark is never too narrow to see, and marks that would touch are drawn as one.
 - The timeline covers only the time of the emitted ticks. A sample outside that isn't drawn, even if it was late and revised them.
 - Past 400 ticks, a bar of the timeline stands for several, and shows the slowest.

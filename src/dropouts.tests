@@ -34,7 +34,8 @@ test "the stream carries on after a sensor dies" with scenarios {
     65000,5,50000,0,knee,,,,
     """
   scenarios.run(main.main, autostart: false, () => {
-    _ = expect_stream("--rate 100 -l hip=5ms -l knee=15ms --max-gap 30ms", log, stream)
+    summary = expect_stream("--rate 100 -l hip=5ms -l knee=15ms --max-gap 30ms", log, stream)
+    expect summary.ends_with(", missing at 4 ticks\n")
   })
 }
 
@@ -54,7 +55,8 @@ test "a gap is bridged up to the limit, and not a microsecond more" with scenari
     55000,5,50000,0,hip,0.000000000,0.000000000,0.000000000,1.000000000
     """
   scenarios.run(main.main, autostart: false, () => {
-    _ = expect_stream("--rate 100 -l hip=5ms -g 20ms", log, stream)
+    summary = expect_stream("--rate 100 -l hip=5ms -g 20ms", log, stream)
+    expect summary.ends_with(", missing at 2 ticks\n")
   })
 }
 
@@ -78,7 +80,9 @@ test "a sensor that starts late, or never, is missing" with scenarios {
     50000,3,30000,0,toe,,,,
     """
   scenarios.run(main.main, autostart: false, () => {
-    _ = expect_stream("--rate 100 -l hip=5ms -l knee=15ms -l toe=1ms --max-gap 20ms", log, stream)
+    summary =
+      expect_stream("--rate 100 -l hip=5ms -l knee=15ms -l toe=1ms --max-gap 20ms", log, stream)
+    expect summary.ends_with("toe: no samples, missing at 3 ticks\n")
   })
 }
 
@@ -103,7 +107,8 @@ test "a backlog fills the empty rows as it closes the gap" with scenarios {
     62000,4,40000,1,hip,0.443628770,0.000000000,0.000000000,0.896210642
     """
   scenarios.run(main.main, autostart: false, () => {
-    _ = expect_stream("--rate 100 -l hip=5ms --max-gap 15ms", log, stream)
+    summary = expect_stream("--rate 100 -l hip=5ms --max-gap 15ms", log, stream)
+    expect summary.ends_with(", missing at 0 ticks\n")
   })
 }
 
@@ -134,7 +139,8 @@ test "after a late sample, one that's on time can revise a tick" with scenarios 
     45000,4,40000,0,knee,0.800000000,0.000000000,0.000000000,0.600000000
     """
   scenarios.run(main.main, autostart: false, () => {
-    _ = expect_stream("--rate 100 -l hip=5ms -l knee=5ms --max-gap 20ms", log, stream)
+    summary = expect_stream("--rate 100 -l hip=5ms -l knee=5ms --max-gap 20ms", log, stream)
+    expect summary.ends_with(", missing at 2 ticks\n")
   })
 }
 
@@ -174,7 +180,8 @@ test "a rig that's silent for exactly an hour catches up" with scenarios {
     3600001000,3,3000000000,0,hip,,,,
     """
   scenarios.run(main.main, autostart: false, () => {
-    _ = expect_stream("--rate 0.001 -l hip=5ms --max-gap 1ms", log, stream)
+    summary = expect_stream("--rate 0.001 -l hip=5ms --max-gap 1ms", log, stream)
+    expect summary.ends_with(", missing at 3 ticks\n")
   })
 }
 
@@ -198,5 +205,15 @@ test "a sample from before a tracker's clock was set refuses the log" with scena
 
     // Without the option, any time is believed.
     expect run_command(command, input: log).exit_code == 0
+  })
+}
+
+test "a stream with no ticks has nobody missing" with scenarios {
+  scenarios.run(main.main, autostart: false, () => {
+    log = "arrival_us,sensor,event_us,w,x,y,z\n{each("", "1,hip,1,1,0,0,0\n")}"
+    result = run_command("- -r 60 -l hip=5ms -l toe=5ms -g 1s --timeline t.svg", input: log)
+    expect result.exit_code == 0 and result.stdout == pose_stream.header
+    expect result.stderr.starts_with("No tick has a sample on both sides\n")
+    expect result.stderr.ends_with(", missing at 0 ticks\ntoe: no samples, missing at 0 ticks\n")
   })
 }

@@ -5,6 +5,7 @@ import system
 import ./arrival_log
 import ./finality { Finality }
 import ./fuser { Lateness }
+import ./missing { Missing }
 import ./pose_stream
 import ./replay { Arrival, Sensor }
 import ./summary { Summary }
@@ -101,12 +102,14 @@ fn run(options: Options) {
 
   // The whole log is checked first, so that a bad row can't leave half a stream behind.
   arrivals = read_log(options.log, sensors, options.max_gap)
-  var summary = Summary.new(), finality = Finality.new(timeline.max_columns)
+  var summary = Summary.new(has_max_gap: options.max_gap is not none)
+  var finality = Finality.new(timeline.max_columns), missing = Missing.new(sensors.size)
   io.save_or_print(options.out?.path(), add => {
     add(pose_stream.header)
     _ = replay.replay(options.rate, options.max_gap, sensors, arrivals, event => {
       summary.add(event)
       finality.add(event)
+      missing.add(event)
       add(pose_stream.rows(event, sensors))
     })
   }) catch e {
@@ -122,7 +125,7 @@ fn run(options: Options) {
     }
   }
 
-  io.print_error(summary.lines(sensors, arrivals).join("\n"))
+  io.print_error(summary.lines(sensors, arrivals, missing).join("\n"))
 }
 
 fn main() -> u8 {

@@ -255,6 +255,20 @@ fn Rig.expect_timeline(self, svg: Str, rows: [Row]) {
   }
 }
 
+fn missing_ticks(rows: [Row], sensor: Size) -> List<Int> {
+  var is_empty = Map<Int, Bool>()
+  for row in rows.filter(row => row.sensor == sensor) { is_empty[row.tick] = row.pose is none }
+  is_empty.keys().filter(tick => is_empty[tick])
+}
+
+fn Rig.expect_summary(self, summary: Str, rows: [Row]) {
+  for sensor, line in summary.lines()[1..] {
+    count = missing_ticks(rows, sensor).size
+    ending = ", missing at {count} {if count == 1 { "tick" } else { "ticks" }}"
+    expect if @max_gap is none { not line.contains("missing") } else { line.ends_with(ending) }
+  }
+}
+
 // Returns the number of revisions.
 fn Rig.expect_same_as_model(self) -> Int {
   rows = @modelled_rows()
@@ -263,6 +277,7 @@ fn Rig.expect_same_as_model(self) -> Int {
   printed = result.stdout.lines()
   expect printed.size == 1 + rows.size
   for position, row in rows { @expect_printed(printed[1 + position], row) }
+  @expect_summary(result.stderr, rows)
   @expect_timeline(read_file("t.svg") else panic("the timeline was saved"), rows)
   rows.count(row => row.revision > 0)
 }

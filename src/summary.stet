@@ -1,9 +1,16 @@
 // Tells the user what the stream covers, and how well each sensor kept its promise.
+import ./missing { Missing }
 import ./replay { Arrival, Event, Sensor }
 
-pub type Summary { ticks: Int = 0, revisions: Int = 0, first_time: Int = 0, last_time: Int = 0 }
+pub type Summary {
+  has_max_gap: Bool,
+  ticks: Int = 0,
+  revisions: Int = 0,
+  first_time: Int = 0,
+  last_time: Int = 0,
+}
 
-pub fn Summary.new() -> Summary { Summary {} }
+pub fn Summary.new(has_max_gap: Bool) -> Summary { Summary { has_max_gap } }
 
 pub fn Summary.add(edit self, event: Event) {
   match event {
@@ -17,6 +24,7 @@ pub fn Summary.add(edit self, event: Event) {
 }
 
 pub fn Summary.headline(self) -> Text {
+  if @ticks == 0 and @has_max_gap { return "No tick has a sample on both sides" }
   if @ticks == 0 { return "No tick has a sample of every sensor on both sides" }
   ticks = @ticks.with_noun("tick", "ticks")
   revisions = @revisions.with_noun("revision", "revisions")
@@ -24,9 +32,18 @@ pub fn Summary.headline(self) -> Text {
 }
 
 // Has a line for each sensor after the headline. Their spans show which one cut the stream short.
-pub fn Summary.lines(self, sensors: [Sensor], arrivals: [Arrival]) -> List<Text> {
+pub fn Summary.lines(self, sensors: [Sensor], arrivals: [Arrival], missing: Missing) -> List<Text> {
   var lines: List<Text> = [@headline()]
-  for position, own in by_sensor(sensors, arrivals) { lines.push(describe(sensors[position], own)) }
+  for position, own in by_sensor(sensors, arrivals) {
+    var line = describe(sensors[position], own)
+    if @has_max_gap {
+      count = missing.runs_of(position).sum(run => run.size())
+      line.add(", missing at {count.with_noun("tick", "ticks")}")
+    }
+
+    lines.push(line)
+  }
+
   lines
 }
 
