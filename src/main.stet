@@ -119,7 +119,7 @@ fn run(options: Options) {
   if options.timeline is some(file) {
     // Two names for a new file can only be found to be the same once it exists.
     refuse_overwriting(options)
-    svg = timeline.draw(summary.headline(), options.rate, sensors, arrivals, finality)
+    svg = timeline.draw(summary.headline(), options.rate, sensors, arrivals, finality, missing)
     io.save_or_print(file.path(), add => add(svg)) catch e {
       fail Stop { failure: :lost_output, message: "can't write the timeline: {e}" }
     }

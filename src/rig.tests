@@ -269,6 +269,28 @@ fn Rig.expect_summary(self, summary: Str, rows: [Row]) {
   }
 }
 
+// These logs are too short for two runs of missing ticks to share a mark.
+fn Rig.expect_marks(self, svg: Str, rows: [Row]) {
+  var expected = List<Text>()
+  for sensor in 0..@promises.size {
+    empty = missing_ticks(rows, sensor)
+    for first in empty.filter(tick => not empty.has(tick - 1)) {
+      last = empty.first_where(tick => tick >= first and not empty.has(tick + 1))
+        else panic("a run ends")
+      which = if first == last {
+        "tick {first}"
+      } else {
+        "{last - first + 1} ticks from {first} to {last}"
+      }
+
+      expected.push("s{sensor}: missing at {which}")
+    }
+  }
+
+  expect tooltips(svg).filter(tooltip => not tooltip.starts_with("Tick")) == expected
+  expect svg.contains(">Missing: ") == not expected.is_empty()
+}
+
 // Returns the number of revisions.
 fn Rig.expect_same_as_model(self) -> Int {
   rows = @modelled_rows()
@@ -278,7 +300,9 @@ fn Rig.expect_same_as_model(self) -> Int {
   expect printed.size == 1 + rows.size
   for position, row in rows { @expect_printed(printed[1 + position], row) }
   @expect_summary(result.stderr, rows)
-  @expect_timeline(read_file("t.svg") else panic("the timeline was saved"), rows)
+  svg = read_file("t.svg") else panic("the timeline was saved")
+  @expect_timeline(svg, rows)
+  @expect_marks(svg, rows)
   rows.count(row => row.revision > 0)
 }
 

@@ -2,6 +2,7 @@
 import markup
 import printf
 import ./finality { Column, Finality }
+import ./missing { Missing, Run }
 import ./replay { Arrival, Sensor }
 import ./summary { milliseconds }
 import ./ticks { Rate }
@@ -24,6 +25,10 @@ const style: Html = """
   """
 
 const late_color = "#d62839"
+const missing_color = "#111111"
+
+// In a long take, one tick is far less than a pixel.
+const min_stretch_width = 4.0
 
 // None of these is red, which is kept for what came late.
 const sensor_colors: List<Text> = [
@@ -174,11 +179,19 @@ fn Picture.add_panels(edit self, axis: TimeAxis, sensors: [Sensor], finality: Fi
 }
 
 // The lanes are also the key to the sensors' colors.
-fn Picture.add_lanes(edit self, axis: TimeAxis, sensors: [Sensor], arrivals: [Arrival]) {
+fn Picture.add_lanes(
+  edit self,
+  axis: TimeAxis,
+  sensors: [Sensor],
+  arrivals: [Arrival],
+  missing: Missing,
+) {
   @add_heading(
     "Samples",
     "Each sensor's samples, at their event times. The tall red ones arrived later than it promised.",
   )
+  stretches = List.filled_by(sensors.size, sensor => stretches_of(axis, missing.runs_of(sensor)))
+  if stretches.any(own => not own.is_empty()) { @add_missing_key() }
   for position, own in summary.by_sensor(sensors, arrivals) {
     sensor = sensors[position]
     late = own.filter(arrival => arrival.is_late(sensor))
@@ -191,9 +204,67 @@ fn Picture.add_lanes(edit self, axis: TimeAxis, sensors: [Sensor], arrivals: [Ar
 
       """)
     @bottom += 38
+    if not stretches[position].is_empty() { @add_stretches(sensor, stretches[position]) }
   }
 
   @add_time_labels(axis)
+}
+
+// A mark for `count` missing ticks, which may have others between them.
+data Stretch { left: F64, right: F64, first_tick: Int, last_tick: Int, count: Int }
+
+// Runs whose marks would touch are merged, so that a flickering sensor can't swell the picture.
+fn stretches_of(axis: TimeAxis, runs: [Run]) -> List<Stretch> {
+  var stretches = List<Stretch>()
+  for run in runs {
+    first = ticks.time_of(axis.rate, run.first_tick)
+    last = ticks.time_of(axis.rate, run.last_tick)
+    width = max(axis.width(last - first + axis.period), min_stretch_width)
+    left = (axis.x(first) + axis.x(last) - width) / 2.0
+    if edit stretches.last() is some(previous) and left <= previous.right {
+      previous.right = left + width
+      previous.last_tick = run.last_tick
+      previous.count += run.size()
+    } else {
+      Run { first_tick, last_tick } = run
+      stretches.push(Stretch {
+        left,
+        right: left + width,
+        first_tick,
+        last_tick,
+        count: run.size(),
+      })
+    }
+  }
+
+  stretches
+}
+
+fn Picture.add_missing_key(edit self) {
+  @parts.push("""
+    <rect fill="{missing_color}" x="24" y="{@bottom - 6}" width="24" height="4"/>
+    <text x="54" y="{@bottom}">Missing: a black bar under a lane marks the ticks whose last row for that sensor is empty.</text>
+
+    """)
+  @bottom += 18
+}
+
+// They lie flat under the lane, where no sample is drawn.
+fn Picture.add_stretches(edit self, sensor: Sensor, stretches: [Stretch]) {
+  for Stretch { left, right, first_tick, last_tick, count } in stretches {
+    which = if count == 1 {
+      "tick {first_tick}"
+    } else {
+      "{count.with_commas()} ticks from {first_tick} to {last_tick}"
+    }
+
+    @parts.push("""
+      <rect fill="{missing_color}" x="{left.to_fixed(2)}" y="{@bottom - 7}" width="{(right - left).to_fixed(2)}" height="4"><title>{name_of(sensor)}: missing at {which}</title></rect>
+
+      """)
+  }
+
+  @bottom += 8
 }
 
 // Returns a path with a stroke at each pixel of the plot that has a sample.
@@ -215,12 +286,13 @@ pub fn draw(
   sensors: [Sensor],
   arrivals: [Arrival],
   finality: Finality,
+  missing: Missing,
 ) -> Text {
   var picture = Picture { bottom: 56 }
   if not finality.columns.is_empty() {
     axis = TimeAxis.new(rate, finality.columns)
     picture.add_panels(axis, sensors, finality)
-    picture.add_lanes(axis, sensors, arrivals)
+    picture.add_lanes(axis, sensors, arrivals, missing)
   }
 
   height = picture.bottom + 24

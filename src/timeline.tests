@@ -1,4 +1,5 @@
 import server/scenarios { read_file, run_command }
+import ./helpers { tooltips }
 import ./main
 
 expect [0, 10, 11, 21, 51, 1_450_000].map(span => round_step(span, 10)) == [1, 1, 2, 5, 10, 200_000]
@@ -84,5 +85,55 @@ test "a bar that's read against the scales and the key gives its tick's wait" wi
     expect hip != knee
     expect_bars(emitted, unit, [(0, 15, knee), (10, 40, hip), (20, 30, hip)])
     expect_bars(revised, unit, [(10, 80, late_color)])
+  })
+}
+
+// Returns the panel of samples for a hip and a knee at 100 Hz. The knee skips the given ticks.
+fn lanes_with_dropouts(tick_count: Int, skipped: [Int]) -> Text {
+  var log = "arrival_us,sensor,event_us,w,x,y,z\n"
+  for tick in 0..tick_count {
+    for sensor in ["knee", "hip"] {
+      if sensor == "hip" or not skipped.has(tick) {
+        log.add("{tick * 10_000},{sensor},{tick * 10_000},1,0,0,0\n")
+      }
+    }
+  }
+
+  options = "-r 100 -l knee=1ms -l hip=1ms -g 10ms --timeline t.svg"
+  expect run_command("- {options}", input: log).exit_code == 0
+  svg = read_file("t.svg") else panic("the timeline was saved")
+  svg.cut_text(">Samples<").1 else panic("there are lanes")
+}
+
+test "missing ticks are marked under their sensor's lane, at their times and as the key shows"
+    with scenarios {
+  scenarios.run(main.main, autostart: false, () => {
+    lanes = lanes_with_dropouts(11, [2, 3, 4, 8])
+    expect tooltips(lanes) == ["knee: missing at 3 ticks from 2 to 4", "knee: missing at tick 8"]
+    [key, long, short] = lanes.lines().filter(line => line.starts_with("<rect"))
+      else panic("there's a key and two marks")
+    [knee, hip] =
+      lanes.lines().filter(line => line.starts_with("<circle")) else panic("there are two lanes")
+    late_marks_end = number(knee, "cy") + 26.0
+    for (mark, from, to) in [(long, 15_000, 45_000), (short, 75_000, 85_000)] {
+      expect attribute(mark, "fill") == attribute(key, "fill")
+        and attribute(mark, "fill") != late_color
+      expect late_marks_end < number(mark, "y") < number(hip, "cy")
+      expect_on_scale(lanes, "x", number(mark, "x"), from)
+      expect_on_scale(lanes, "x", number(mark, "x") + number(mark, "width"), to)
+    }
+  })
+}
+
+test "one missing tick in a long take can be seen, and marks that would touch are merged"
+    with scenarios {
+  scenarios.run(main.main, autostart: false, () => {
+    lanes = lanes_with_dropouts(3000, [700, 2000, 2002, 2005, 2006])
+    expect tooltips(lanes)
+      == ["knee: missing at tick 700", "knee: missing at 4 ticks from 2000 to 2006"]
+    [_, single, merged] = lanes.lines().filter(line => line.starts_with("<rect"))
+      else panic("there's a key and two marks")
+    expect number(single, "width") == 4.0 and number(merged, "width") > 5.0
+    expect_on_scale(lanes, "x", number(single, "x") + 2.0, 7_000_000)
   })
 }
