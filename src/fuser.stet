@@ -173,6 +173,12 @@ pub fn is_late(time: Time, lateness: Lateness, now: Int) -> Bool {
   now > time + lateness.micros()
 }
 
+proof fn only_late_samples_reach_what_is_certain(feed: Feed, time: Int, newcomer: Time, now: Int) {
+  claim if feed.is_certain(time, now - 1) and feed.track.is_in_reach(time, newcomer) {
+    is_late(newcomer, feed.lateness, now)
+  }
+}
+
 // Takes in a sample that arrives at the clock's time, and revises the emitted ticks that it
 // changes.
 pub fn Fuser.receive(edit self, sensor: Size, sample: Sample) -> List<Revision> {
@@ -217,7 +223,9 @@ pub fn Fuser.receive(edit self, sensor: Size, sample: Sample) -> List<Revision> 
     result.any(revision => revision.tick == tick)
       or (@revision_count(tick) == (old self).revision_count(tick)
         and @feeds[sensor].track.pose_at(tick_time(@rate, tick))
-          == (old self).feeds[sensor].track.pose_at(tick_time(@rate, tick)))
+          == (old self).feeds[sensor].track.pose_at(tick_time(@rate, tick))
+        and @feeds[sensor].track.has_pose(tick_time(@rate, tick))
+          == (old self).feeds[sensor].track.has_pose(tick_time(@rate, tick)))
   }
 
   // A sample that keeps its promise never changes a tick that's certain, or one that's after it.
@@ -240,9 +248,26 @@ pub fn Fuser.receive(edit self, sensor: Size, sample: Sample) -> List<Revision> 
 
   proof if @has_started() { emitted_ticks_are_in_range(old self) }
   (from, to) = @ticks_in_reach(sensor, sample.time)
+  prove every tick in from..to {
+    is_late(sample.time, @feeds[sensor].lateness, @clock)
+      or (tick_time(@rate, tick) < sample.time
+        and not @feeds[sensor].is_certain(tick_time(@rate, tick), @clock - 1))
+  } by {
+    only_late_samples_reach_what_is_certain(
+      @feeds[sensor],
+      tick_time(@rate, tick),
+      sample.time,
+      @clock,
+    )
+  }
+
   edit track = @feeds[sensor].track
   earlier_poses =
     List.filled_by(to - from, offset => track.pose_at(ticks.time_of(@rate, from + offset)))
+  prove every tick in from..to {
+    (earlier_poses[tick - from] is not none) == track.has_pose(tick_time(@rate, tick))
+  }
+
   track.add(sample)
   span = @covered else Span { first: sample.time, last: sample.time }
   @covered = Span { first: min(span.first, sample.time), last: max(span.last, sample.time) }
@@ -263,7 +288,8 @@ pub fn Fuser.receive(edit self, sensor: Size, sample: Sample) -> List<Revision> 
 
     invariant every other in from..tick {
       revisions.any(revision => revision.tick == other)
-        or track.pose_at(tick_time(@rate, other)) == earlier_poses[other - from]
+        or (track.pose_at(tick_time(@rate, other)) == earlier_poses[other - from]
+          and track.has_pose(tick_time(@rate, other)) == (earlier_poses[other - from] is not none))
     }
 
     time = ticks.time_of(@rate, tick)
@@ -359,6 +385,7 @@ pub fn Fuser.emit(edit self) -> Frame? {
   claim if result is some(frame) {
     frame.poses.size == @feeds.size and every sensor in 0..@feeds.size {
       @feeds[sensor].track.pose_at(frame.time) == frame.poses[sensor]
+        and @feeds[sensor].track.has_pose(frame.time) == (frame.poses[sensor] is not none)
     }
   }
 

@@ -3,9 +3,11 @@ must only panic explicitly
 
 part proofs/replay
 
-import ./fuser { Feed, Frame, Fuser, Lateness, Revision, is_late }
+import ./fuser { Feed, Frame, Fuser, Lateness, Revision, is_covered, is_late }
 import ./orientation { Pose }
-import ./stream { Stream, count_for, has_sample, is_current, is_row_in, is_settled, latest_pose }
+import ./stream {
+  Stream, count_for, has_both_sides, has_sample, is_current, is_row_in, is_settled, latest_pose,
+}
 import ./ticks { Rate, Time, tick_time }
 import ./track { MaxGap, Sample, Track }
 

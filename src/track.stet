@@ -81,7 +81,11 @@ pub fn Track.add(edit self, sample: Sample) {
     if (old self).has_pose(time) { @has_pose(time) }
   }
 
-  // It changes no pose that's out of its reach.
+  // It makes no pose, and changes none, that's out of its reach.
+  claim every time: Int {
+    (old self).is_in_reach(time, sample.time) or @has_pose(time) == (old self).has_pose(time)
+  }
+
   claim every time: Int {
     if not (old self).is_in_reach(time, sample.time) { @pose_at(time) == (old self).pose_at(time) }
   } by {

@@ -41,7 +41,8 @@ spec fn has_stamps_in_order(fuser: Fuser, stream: Stream) -> Bool {
 
 spec fn has_same_samples(feeds: [Feed], log: [Arrival]) -> Bool {
   opaque
-  every sensor, feed in feeds { is_track_of(feed.track, log, sensor) }
+  (every arrival in log { arrival.sensor < feeds.size })
+    and every sensor, feed in feeds { is_track_of(feed.track, log, sensor) }
 }
 
 spec fn is_track_of(track: Track, log: [Arrival], sensor: Int) -> Bool {
@@ -59,9 +60,13 @@ spec fn has_same_poses(feeds: [Feed], frames: [Frame], revisions: [Revision]) ->
   opaque
   every frame in frames {
     every sensor, feed in feeds {
-      latest_pose(frame, sensor, revisions) == feed.track.pose_at(frame.time)
+      is_row_of(feed.track, frame.time, latest_pose(frame, sensor, revisions))
     }
   }
+}
+
+spec fn is_row_of(track: Track, time: Int, row: Pose?) -> Bool {
+  if row is some(pose) { track.pose_at(time) == pose } else { not track.has_pose(time) }
 }
 
 proof fn stamps_never_go_back(fuser: Fuser, stream: Stream, next: Frame) {
@@ -86,12 +91,24 @@ proof fn agree_on_certainty(fuser: Fuser, stream: Stream) {
     fuser.is_certain(tick, now) == stream.is_certain(tick, now)
   } by {
     spec time = tick_time(fuser.rate, tick)
+    agree_on_both_sides(fuser.feeds, stream.log, time)
     prove every sensor, feed in fuser.feeds {
       feed.is_certain(time, now)
         == is_settled(stream.log, stream.max_gap, sensor, time, now - feed.lateness.micros())
     } by {
       track_has_every_sample(fuser.feeds, stream.log, sensor)
     }
+  }
+}
+
+proof fn agree_on_both_sides(feeds: [Feed], log: [Arrival], time: Int) {
+  require has_same_samples(feeds, log)
+  claim is_covered(feeds, time) == has_both_sides(log, time)
+
+  prove every arrival in log {
+    arrival.sensor < feeds.size and feeds[arrival.sensor].track.has(arrival.sample.time)
+  } by {
+    track_has_every_sample(feeds, log, arrival.sensor)
   }
 }
 
@@ -105,7 +122,7 @@ proof fn track_has_every_sample(feeds: [Feed], log: [Arrival], sensor: Int) {
 
 proof fn agree_on_a_pose(feeds: [Feed], log: [Arrival], sensor: Int, time: Int, pose: Pose?) {
   require has_same_samples(feeds, log), 0 <= sensor < feeds.size
-  require feeds[sensor].track.pose_at(time) == pose
+  require is_row_of(feeds[sensor].track, time, pose)
   claim is_row_in(log, feeds[sensor].track.max_gap, sensor, time, pose)
 
   track_has_every_sample(feeds, log, sensor)
@@ -136,7 +153,7 @@ proof fn is_up_to_date(feeds: [Feed], stream: Stream) {
 proof fn poses_after_tick(feeds: [Feed], frames: [Frame], revisions: [Revision], next: Frame) {
   require has_same_poses(feeds, frames, revisions), count_for(next.tick, revisions) == 0
   require next.poses.size == feeds.size
-  require every sensor, feed in feeds { feed.track.pose_at(next.time) == next.poses[sensor] }
+  require every sensor, feed in feeds { is_row_of(feed.track, next.time, next.poses[sensor]) }
   claim has_same_poses(feeds, frames + [next], revisions)
 
   prove every sensor in 0..feeds.size { latest_pose(next, sensor, revisions) == next.poses[sensor] }
@@ -182,14 +199,15 @@ proof fn poses_after_revisions(
 
   require every frame in frames {
     batch.any(revision => revision.tick == frame.tick)
-      or later[sensor].track.pose_at(frame.time) == earlier[sensor].track.pose_at(frame.time)
+      or (later[sensor].track.pose_at(frame.time) == earlier[sensor].track.pose_at(frame.time)
+        and later[sensor].track.has_pose(frame.time) == earlier[sensor].track.has_pose(frame.time))
   }
 
   claim has_same_poses(later, frames, past + batch)
 
   prove every frame in frames {
     every other, feed in later {
-      latest_pose(frame, other, past + batch) == feed.track.pose_at(frame.time)
+      is_row_of(feed.track, frame.time, latest_pose(frame, other, past + batch))
     }
   } by {
     if other == sensor and batch.any(revision => revision.tick == frame.tick) {
