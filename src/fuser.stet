@@ -237,6 +237,13 @@ pub fn Fuser.receive(edit self, sensor: Size, sample: Sample) -> List<Revision> 
     }
   }
 
+  // Only a late sample on its earlier side can make a time uncertain again.
+  claim every time: Int {
+    @feeds[sensor].is_certain(time, @clock - 1)
+      or not (old self).feeds[sensor].is_certain(time, @clock - 1)
+      or (is_late(sample.time, @feeds[sensor].lateness, @clock) and sample.time < time)
+  }
+
   if @last_arrival < @clock {
     @late_sensors.clear()
     @covered_earlier = @covered

@@ -6,7 +6,8 @@ part proofs/replay
 import ./fuser { Feed, Frame, Fuser, Lateness, Revision, is_covered, is_late }
 import ./orientation { Pose }
 import ./stream {
-  Stream, count_for, has_both_sides, has_sample, is_current, is_row_in, is_settled, latest_pose,
+  Stream, count_for, has_both_sides, has_sample, is_current, is_reopened, is_row_in, is_settled,
+  latest_pose,
 }
 import ./ticks { Rate, Time, tick_time }
 import ./track { MaxGap, Sample, Track }
@@ -81,6 +82,7 @@ fn emit_before<E>(edit fuser: Fuser, edit stream: Stream, time: Int, handle: fn(
     and stream.sensors == old stream.sensors
     and identical(stream.log, old stream.log)
 
+  proof waiting_keeps_ticks_certain(fuser.feeds, stream, fuser.clock, time)
   fuser.wait_until(time)
   while fuser.emit() is some(frame) {
     invariant is_in_step(fuser, stream) and fuser.clock == time
@@ -94,6 +96,7 @@ fn emit_before<E>(edit fuser: Fuser, edit stream: Stream, time: Int, handle: fn(
     }
 
     proof poses_after_tick(fuser.feeds, stream.frames, stream.revisions, frame)
+    proof new_tick_is_certain(fuser.feeds, stream, time, frame)
     stream.emit(frame, handle)
   }
 
@@ -114,6 +117,7 @@ fn receive<E>(edit fuser: Fuser, edit stream: Stream, arrival: Arrival, handle: 
   stream.take_in(arrival)
   revisions = fuser.receive(arrival.sensor, arrival.sample)
   proof samples_after_arrival(old fuser.feeds, fuser.feeds, old stream.log, arrival)
+  proof only_late_samples_reopen(old fuser.feeds, fuser.feeds, old stream, arrival)
   proof poses_after_revisions(
     old fuser.feeds,
     fuser.feeds,
@@ -134,6 +138,8 @@ fn receive<E>(edit fuser: Fuser, edit stream: Stream, arrival: Arrival, handle: 
     }
 
     proof agree_on_a_pose(fuser.feeds, stream.log, arrival.sensor, revision.time, revision.pose)
+    prove revision.sensor == arrival.sensor
+    prove stream.frames[revision.tick - fuser.first_tick].time == revision.time
     proof is_a_change(
       old fuser.feeds,
       stream.frames,
@@ -141,6 +147,12 @@ fn receive<E>(edit fuser: Fuser, edit stream: Stream, arrival: Arrival, handle: 
       revisions[..position],
       revision.tick - fuser.first_tick,
       revision,
+    )
+    proof uncertain_tick_was_reopened(
+      old fuser.feeds,
+      old stream,
+      arrival,
+      revision.tick - fuser.first_tick,
     )
     stream.revise(revision, handle)
   }

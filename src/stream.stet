@@ -72,12 +72,20 @@ pub fn Stream.revise<E>(edit self, revision: Revision, handle: fn(Event) fails E
   proved require revision.number == count_for(revision.tick, @revisions) + 1
   proved require is_row_in(@log, @max_gap, revision.sensor, revision.time, revision.pose)
 
-  // It comes from the sample that has just arrived. With no longest gap, that sample is late.
+  // It comes from the sample that has just arrived. Either that's late, or it's on the later side
+  // of a tick that has had a late sample on its earlier side since it was emitted.
   proved require @log.last() is some(cause)
     and cause.at == revision.emitted_at
     and cause.sensor == revision.sensor
-    and (@is_late(cause) or (@max_gap is not none and revision.time < cause.sample.time))
+    and (@is_late(cause)
+      or (@max_gap is not none and revision.time < cause.sample.time and any frame in @frames {
+        frame.tick == revision.tick and is_reopened(@log, @sensors, frame, revision.sensor)
+      }))
+
   proved require @is_not_past(revision.emitted_at)
+
+  // A sensor that keeps its promise is never revised.
+  proved require any arrival in @log { arrival.sensor == revision.sensor and @is_late(arrival) }
 
   @revisions = proof_only(@revisions + [revision])
   handle(:revised(revision))
@@ -138,6 +146,16 @@ pub spec fn Stream.has_none_due(self, now: Int) -> Bool {
 pub spec fn Stream.is_late(self, arrival: Arrival) -> Bool {
   @sensors.get(arrival.sensor) is some(sensor)
     and arrival.at - arrival.sample.time > sensor.lateness.micros()
+}
+
+// True if the sensor has sent a late sample on the earlier side of the tick, since it was emitted.
+pub spec fn is_reopened(log: [Arrival], sensors: [Sensor], frame: Frame, sensor: Int) -> Bool {
+  sensors.get(sensor) is some(sender) and any arrival in log {
+    arrival.sensor == sensor
+      and arrival.at - arrival.sample.time > sender.lateness.micros()
+      and arrival.sample.time < frame.time
+      and arrival.at > frame.emitted_at
+  }
 }
 
 // True if the last row of every tick and sensor is what the log so far gives.

@@ -9,6 +9,24 @@ spec fn is_in_step(fuser: Fuser, stream: Stream) -> Bool {
     and has_same_samples(fuser.feeds, stream.log)
     and has_same_revisions(fuser, stream.revisions)
     and has_same_poses(fuser.feeds, stream.frames, stream.revisions)
+    and is_certain_unless_reopened(
+      fuser.feeds, stream.log, stream.sensors, stream.frames, fuser.clock,
+    )
+}
+
+spec fn is_certain_unless_reopened(
+  feeds: [Feed],
+  log: [Arrival],
+  sensors: [Sensor],
+  frames: [Frame],
+  clock: Int,
+) -> Bool {
+  opaque
+  every frame in frames {
+    every sensor, feed in feeds {
+      feed.is_certain(frame.time, clock - 1) or is_reopened(log, sensors, frame, sensor)
+    }
+  }
 }
 
 spec fn has_same_setup(fuser: Fuser, stream: Stream) -> Bool {
@@ -243,6 +261,56 @@ proof fn is_a_change(
     0 <= position < frames.size,
     revision.sensor < feeds.size
   require every each in done { each.tick != frames[position].tick }
-  require feeds[revision.sensor].track.pose_at(frames[position].time) != revision.pose
+  require frames[position].time == revision.time
+  require feeds[revision.sensor].track.pose_at(revision.time) != revision.pose
   claim latest_pose(frames[position], revision.sensor, past + done) != revision.pose
+}
+
+proof fn waiting_keeps_ticks_certain(feeds: [Feed], stream: Stream, clock: Int, later: Int) {
+  require is_certain_unless_reopened(feeds, stream.log, stream.sensors, stream.frames, clock),
+    clock <= later
+  claim is_certain_unless_reopened(feeds, stream.log, stream.sensors, stream.frames, later)
+}
+
+proof fn new_tick_is_certain(feeds: [Feed], stream: Stream, clock: Int, next: Frame) {
+  require is_certain_unless_reopened(feeds, stream.log, stream.sensors, stream.frames, clock)
+  require next.emitted_at < clock,
+    every feed in feeds { feed.is_certain(next.time, next.emitted_at) }
+  claim is_certain_unless_reopened(feeds, stream.log, stream.sensors, stream.frames + [next], clock)
+}
+
+proof fn only_late_samples_reopen(
+  earlier: [Feed],
+  later: [Feed],
+  stream: Stream,
+  arrival: Arrival,
+) {
+  require is_certain_unless_reopened(earlier, stream.log, stream.sensors, stream.frames, arrival.at)
+  require is_same_but(earlier, later, arrival.sensor)
+  require every frame in stream.frames { frame.emitted_at < arrival.at }
+  require every time: Int {
+    later[arrival.sensor].is_certain(time, arrival.at - 1)
+      or not earlier[arrival.sensor].is_certain(time, arrival.at - 1)
+      or (stream.is_late(arrival) and arrival.sample.time < time)
+  }
+
+  claim is_certain_unless_reopened(
+    later,
+    stream.log + [arrival],
+    stream.sensors,
+    stream.frames,
+    arrival.at,
+  )
+}
+
+proof fn uncertain_tick_was_reopened(
+  feeds: [Feed],
+  stream: Stream,
+  arrival: Arrival,
+  position: Int,
+) {
+  require is_certain_unless_reopened(feeds, stream.log, stream.sensors, stream.frames, arrival.at)
+  require 0 <= position < stream.frames.size, arrival.sensor < feeds.size
+  claim feeds[arrival.sensor].is_certain(stream.frames[position].time, arrival.at - 1)
+    or is_reopened(stream.log + [arrival], stream.sensors, stream.frames[position], arrival.sensor)
 }
