@@ -1,13 +1,13 @@
 // Plays a log of arrivals to a fuser, as if they were coming in live.
 must only panic explicitly
 
-part proofs/replay
+part proofs/replay, proofs/promptness
 
 import ./fuser { Feed, Frame, Fuser, Lateness, Revision, is_covered, is_late }
 import ./orientation { Pose }
 import ./stream {
-  Stream, count_for, has_both_sides, has_sample, is_current, is_reopened, is_row_in, is_settled,
-  latest_pose,
+  Stream, count_for, has_both_sides, has_sample, is_current, is_prompt, is_reopened, is_row_in,
+  is_settled, latest_pose,
 }
 import ./ticks { Rate, Time, tick_time }
 import ./track { MaxGap, Sample, Track }
@@ -58,12 +58,14 @@ pub fn replay<E>(
   for position, arrival in arrivals {
     // The fuser's state is just what the stream's history implies.
     invariant is_in_step(fuser, stream)
+    invariant has_none_overdue(stream, stream.log, fuser.last_arrival)
     invariant stream.rate == rate
       and stream.max_gap == max_gap
       and stream.sensors == sensors
       and identical(stream.log, arrivals[..position])
 
     emit_before(edit fuser, edit stream, arrival.at, handle)
+    proof none_overdue_after_arrival(fuser, stream, arrival)
     receive(edit fuser, edit stream, arrival, handle)
   }
 
@@ -75,6 +77,8 @@ pub fn replay<E>(
 
 fn emit_before<E>(edit fuser: Fuser, edit stream: Stream, time: Int, handle: fn(Event) fails E) {
   proved require is_in_step(fuser, stream) and fuser.clock <= time
+  proved require has_none_overdue(stream, stream.log, fuser.last_arrival)
+  claim if succeeds { has_none_overdue(stream, stream.log, fuser.last_arrival) }
   claim if succeeds { is_in_step(fuser, stream) and fuser.clock == time }
   claim if succeeds and fuser.last_arrival < time { stream.has_none_due(time - 1) }
   claim stream.rate == old stream.rate
@@ -86,6 +90,7 @@ fn emit_before<E>(edit fuser: Fuser, edit stream: Stream, time: Int, handle: fn(
   fuser.wait_until(time)
   while fuser.emit() is some(frame) {
     invariant is_in_step(fuser, stream) and fuser.clock == time
+    invariant has_none_overdue(stream, stream.log, fuser.last_arrival)
 
     proof agree_on_certainty(fuser, stream)
     proof stamps_never_go_back(fuser, stream, frame)
@@ -97,6 +102,7 @@ fn emit_before<E>(edit fuser: Fuser, edit stream: Stream, time: Int, handle: fn(
 
     proof poses_after_tick(fuser.feeds, stream.frames, stream.revisions, frame)
     proof new_tick_is_certain(fuser.feeds, stream, time, frame)
+    proof next_tick_is_prompt(stream, fuser.last_arrival, frame)
     stream.emit(frame, handle)
   }
 
@@ -108,6 +114,10 @@ fn receive<E>(edit fuser: Fuser, edit stream: Stream, arrival: Arrival, handle: 
   proved require arrival.sensor < fuser.feeds.size
   proved require if fuser.last_arrival < arrival.at { stream.has_none_due(arrival.at - 1) }
   claim if succeeds { is_in_step(fuser, stream) and fuser.clock == arrival.at }
+  claim if succeeds {
+    fuser.last_arrival == arrival.at and identical(stream.frames, old stream.frames)
+  }
+
   claim stream.rate == old stream.rate
     and stream.max_gap == old stream.max_gap
     and stream.sensors == old stream.sensors

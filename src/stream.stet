@@ -49,6 +49,9 @@ pub fn Stream.emit<E>(edit self, take frame: Frame, handle: fn(Event) fails E) {
   proved require (@log.last() is some(last) and last.at == frame.emitted_at)
     or not @is_certain(frame.tick, frame.emitted_at - 1)
 
+  // With a longest gap, no sensor can hold it up for long.
+  proved require is_prompt(@log, @max_gap, @sensors, frame.time, frame.emitted_at)
+
   proved require frame.poses.size == @sensors.size
   proved require every sensor, pose in frame.poses {
     is_row_in(@log, @max_gap, sensor, frame.time, pose)
@@ -133,6 +136,22 @@ pub spec fn is_settled(
   } else {
     has_sample(log, sensor, -ticks.max_time, time) and has_sample(log, sensor, time, horizon)
   }
+}
+
+// True if `now` is within the longest gap plus the longest lateness of `time`, or else the rig had
+// no sample on one side of `time` until `now`.
+pub spec fn is_prompt(
+  log: [Arrival],
+  max_gap: MaxGap?,
+  sensors: [Sensor],
+  time: Int,
+  now: Int,
+) -> Bool {
+  opaque
+  gap = max_gap else return true
+  (any sensor in sensors { now - time <= gap.micros() + sensor.lateness.micros() })
+    or (every arrival in log { arrival.at >= now or arrival.sample.time > time })
+    or every arrival in log { arrival.at >= now or arrival.sample.time < time }
 }
 
 pub spec fn Stream.is_due(self, tick: Int, now: Int) -> Bool {
