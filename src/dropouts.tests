@@ -2,6 +2,7 @@
 import server/scenarios { CommandResult, read_file, run_command }
 import ./main
 import ./pose_stream
+import ./ticks
 
 // Returns the summary.
 fn expect_stream(options: Str, log: Str, stream: Str) -> Text {
@@ -215,5 +216,17 @@ test "a stream with no ticks has nobody missing" with scenarios {
     expect result.exit_code == 0 and result.stdout == pose_stream.header
     expect result.stderr.starts_with("No tick has a sample on both sides\n")
     expect result.stderr.ends_with(", missing at 0 ticks\ntoe: no samples, missing at 0 ticks\n")
+  })
+}
+
+test "the longest gap and lateness add up without overflow, at the ends of time" with scenarios {
+  scenarios.run(main.main, autostart: false, () => {
+    (time, at) = (each(-ticks.max_time, ticks.max_time - 1), each(-ticks.max_time, ticks.max_time))
+    log = "arrival_us,sensor,event_us,w,x,y,z\n{at},a,{time},1,0,0,0\n{at},b,{time + 1},1,0,0,0\n"
+    options = "-r 1000000 -l a=320000000h -l b=0s -g 320000000h --timeline t.svg"
+    result = run_command("- {options}", input: log)
+    expect result.exit_code == 0 and result.stderr.count(", missing at 1 tick\n") == 2
+    expect result.stdout.lines()[3]
+      == "{time + 2 * 320_000_000 * 1h.micros()},{time + 1},{time + 1},0,a,,,,"
   })
 }
