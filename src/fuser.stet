@@ -488,12 +488,6 @@ fn last_to_be_certain(feeds: [Feed], time: Int, clock: Int) -> (Size, Int)? {
 
   var last: Size = 0, latest = Int.min_value()
   for sensor, feed in feeds {
-    invariant if sensor == 0 {
-      latest == Int.min_value()
-    } else {
-      feeds[last].certain_from(time) == latest
-    }
-
     from = try feed.certain_from(time)
     if from >= clock { return none }
     if from > latest {

@@ -58,11 +58,13 @@ pub fn replay<E>(
   for position, arrival in arrivals {
     // The fuser's state is just what the stream's history implies.
     invariant is_in_step(fuser, stream)
-    invariant has_none_overdue(stream, stream.log, fuser.last_arrival)
     invariant stream.rate == rate
       and stream.max_gap == max_gap
       and stream.sensors == sensors
       and identical(stream.log, arrivals[..position])
+
+    // No tick has been kept waiting past its limit.
+    invariant has_none_overdue(stream, stream.log, fuser.last_arrival)
 
     emit_before(edit fuser, edit stream, arrival.at, handle)
     proof none_overdue_after_arrival(fuser, stream, arrival)

@@ -108,7 +108,7 @@ proof fn shielded_pose_stays(earlier: Track, later: Track, newcomer: Int, time: 
 
   // A pose depends only on the two neighbours, and neither has changed.
   prove later.at_or_before(time)?.time == earlier.at_or_before(time)?.time
-  prove later.at_or_after(time)?.time == earlier.at_or_after(time)?.time
+  prove later.at_or_after(time)?.time == earlier.at_or_after(time)?.time  // Likewise.
   prove identical(later.at_or_before(time), earlier.at_or_before(time))
   prove identical(later.at_or_after(time), earlier.at_or_after(time))
 }

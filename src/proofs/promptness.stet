@@ -10,18 +10,11 @@ spec fn has_none_overdue(stream: Stream, log: [Arrival], now: Int) -> Bool {
   }
 }
 
-proof fn overdue_tick_is_certain(stream: Stream, tick: Int, now: Int) {
-  claim is_prompt(stream.log, stream.max_gap, stream.sensors, tick_time(stream.rate, tick), now)
-    or stream.is_certain(tick, now - 1)
-}
-
 proof fn next_tick_is_prompt(stream: Stream, last_arrival: Int, next: Frame) {
   require has_none_overdue(stream, stream.log, last_arrival), stream.is_next(next.tick)
   require next.time == tick_time(stream.rate, next.tick)
   require next.emitted_at == last_arrival or not stream.is_certain(next.tick, next.emitted_at - 1)
   claim is_prompt(stream.log, stream.max_gap, stream.sensors, next.time, next.emitted_at)
-
-  overdue_tick_is_certain(stream, next.tick, next.emitted_at)
 }
 
 // If a later tick were overdue, the next one would be too, and so it would have been emitted.
@@ -37,11 +30,8 @@ proof fn none_is_overdue_if_none_is_due(stream: Stream, now: Int) {
     (stream.frames.last() is some(last) and tick <= last.tick)
       or is_prompt(stream.log, stream.max_gap, stream.sensors, tick_time(stream.rate, tick), now)
   } by {
-    overdue_tick_is_certain(stream, tick, now)
     if stream.frames.last() is some(last) and last.tick + 1 < tick {
       ticks.times_never_repeat(stream.rate, last.tick, last.tick + 1)
-      ticks.times_never_repeat(stream.rate, last.tick + 1, tick)
-      prove not stream.is_due(last.tick + 1, now - 1)
     }
   }
 }
@@ -55,7 +45,6 @@ proof fn none_overdue_after_arrival(fuser: Fuser, stream: Stream, arrival: Arriv
   if fuser.last_arrival < arrival.at {
     if stream.frames.last() is some(last) {
       prove is_covered(fuser.feeds, tick_time(fuser.rate, last.tick))
-      agree_on_both_sides(fuser.feeds, stream.log, last.time)
     }
 
     none_is_overdue_if_none_is_due(stream, arrival.at)

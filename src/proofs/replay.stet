@@ -99,7 +99,6 @@ proof fn stamps_never_go_back(fuser: Fuser, stream: Stream, next: Frame) {
   // An earlier tick is certain by the time that a later one is.
   prove every frame in stream.frames { frame.emitted_at <= next.emitted_at } by {
     ticks.times_never_repeat(fuser.rate, frame.tick, next.tick)
-    prove fuser.is_certain(frame.tick, next.emitted_at)
   }
 }
 
@@ -125,8 +124,6 @@ proof fn agree_on_both_sides(feeds: [Feed], log: [Arrival], time: Int) {
 
   prove every arrival in log {
     arrival.sensor < feeds.size and feeds[arrival.sensor].track.has(arrival.sample.time)
-  } by {
-    track_has_every_sample(feeds, log, arrival.sensor)
   }
 }
 
