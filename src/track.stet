@@ -12,6 +12,9 @@ pub type MaxGap = Duration where it >= 0s, "can't be negative"
 
 // True if a pose may be made between samples at these times. With no limit, any gap will do.
 pub fn is_bridged(max_gap: MaxGap?, before: Time, after: Time) -> Bool {
+  // The stream's rules use this too, so it has a claim of its own.
+  claim result == not (max_gap is some(longest) and after > before + longest.micros())
+
   if max_gap is some(limit) { after - before <= limit.micros() } else { true }
 }
 
