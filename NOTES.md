@@ -1,7 +1,7 @@
 # Notes
 
 ## Open questions
-None.
+- With `--continuous`, should a late sample revise the later ticks whose sign alone it changes? It does, since the last rows would otherwise have a jump, and rule 4 asks for it. But each such flip costs a row for every later pose of that sensor that's already out, so a log with many very late samples can take much longer with the flag, though it should take about as long. A long backlog that's sent newest first is the worst. Saving the flips until a backlog ends would be quicker, but would leave a jump in the meantime.
 
 ## Rules that must always hold
 1. I never get a tick while a sample that keeps its promise could still change it, going by the samples that have arrived.
@@ -13,6 +13,9 @@ None.
 7. With `--max-gap`, I never get a pose made across a longer gap, and a tick's last row for a sensor is empty only if the whole log gives it no pose.
 8. With `--max-gap`, a tick comes out within that gap plus the longest lateness, or else as soon as the rig has samples on both sides of it.
 9. A sensor that keeps its promise is never revised.
+10. With `--continuous`, every pose is the same rotation as without it, and every tick comes out at the same moment.
+11. When I get a pose with `--continuous`, it never has a negative dot product with the one that I then have for that sensor's tick before.
+12. With `--continuous`, each sensor's last rows, read in tick order, make curves with no jump.
 
 ## Other rules
 - A sample that arrives exactly at its event time plus the lateness is on time. So is one that arrives before its event time.
@@ -20,7 +23,7 @@ None.
 - Without `--max-gap`, the stream covers only the time that all the sensors cover. With it, the stream covers the time from the earliest event time that has arrived when it begins to the latest in the log. Nothing is extrapolated.
 - Once the stream has begun, its start doesn't move, even if a late sample would have let it start earlier.
 - If a sensor sends two samples with one event time, the one that arrives later is taken as a correction, and replaces the other.
-- Each sample of a backlog produces its own revisions. If a sensor sends what it missed oldest first, each sample revises the rest of the gap, so the work grows with the square of the gap: 30 seconds at 100 Hz, with ticks at 60 Hz, give 2.7 million revisions. That doesn't happen across a gap that's longer than `--max-gap`.
+- Each sample of a backlog produces its own revisions. If a sensor sends what it missed oldest first, each sample revises the rest of the gap, so the work grows with the square of the gap: 30 seconds at 100 Hz, with ticks at 60 Hz, give 2.7 million revisions. That doesn't happen across a gap that's longer than `--max-gap`, though with `--continuous` a sample can still flip the poses after the gap.
 - With `--max-gap`, a log is bad if two neighbouring event times, of any sensors, are more than an hour apart and also more than that gap. The message gives the earliest such pair.
 - The clock runs on after the log ends, so the last ticks are emitted when their promises run out.
 - Every sensor in the log needs a `--lateness`, so its name can't be empty or have an `=`. A sensor that has a lateness and no samples gives a stream with no ticks, and the exit code is still 0. With `--max-gap`, it's missing at every tick instead.
@@ -28,7 +31,9 @@ None.
 - One bad row refuses the whole log, and nothing is written. Other columns, blank lines and spaces around a cell are ignored.
 - Times are within 10^18 microseconds of 0, and may be negative. The rate has at most 6 decimal places, and is at most 1,000,000.
 - A quaternion may have any length and either sign, but can't be zero, infinite or NaN.
-- A pose is rounded to 9 places, and its first nonzero part is positive. So its sign can flip from one tick to the next. It has changed only if it prints differently.
+- A pose is rounded to 9 places. Without `--continuous`, its first nonzero part is positive, so its sign can flip from one tick to the next. It has changed only if it prints differently.
+- With `--continuous`, a pose has the sign that gives a positive dot product, as printed, with the last row of the sensor's latest earlier tick that has a pose. If there's none, or the product is exactly zero, its first nonzero part is positive. Zero is never printed with a minus sign.
+- With `--continuous`, a change of sign alone is a revision like any other. It takes the tick's next number, and the summary and the timeline count it. A sample's revisions come in tick order, with one for each tick that it changes.
 - Samples that are exactly half a turn apart have no shorter way. The way that's taken doesn't depend on their signs, but rounding can make it depend on their lengths.
 - A tick waited for a sensor that wasn't certain until the tick came out, whether its promise was still running or its sample was late. If several weren't, the timeline names one of them.
 - With `--max-gap`, a tick that came out as soon as the rig had samples on both sides of it waited for the sensor whose sample gave it the side that it lacked. If several did so in one microsecond, the timeline names one of them.
