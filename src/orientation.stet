@@ -4,11 +4,13 @@ import extra/space
 // A quaternion of length 1.
 pub type Orientation { quaternion: space.Quat<F64> }
 
-// One part of a pose's quaternion, with the places that the stream prints.
-pub type Part = Decimal(9)
+pub type NinePlaces = Decimal(9)
 
-// A rounded orientation. A quaternion and its negative are the same rotation, so a pose is always
-// the one whose first nonzero part is positive. Two poses are then equal if they print the same.
+// One part of a pose's quaternion, with the places that the stream prints.
+pub type Part = NinePlaces where -1 <= it <= 1
+
+// A rounded orientation. Two poses are equal if they print the same, so a pose and its negative
+// differ, though they're the same rotation.
 pub data Pose { w: Part, x: Part, y: Part, z: Part }
 
 // Scales a quaternion to a length of 1. Returns none if it's zero, or isn't finite.
@@ -77,10 +79,48 @@ pub fn Orientation.pose(self) -> Pose {
 
   parts = @quaternion.parts
   (x, y, z, w) = (rounded(parts[0]), rounded(parts[1]), rounded(parts[2]), rounded(parts[3]))
-  is_negative = [w, x, y, z].first_where(part => part != 0) is some(leading) and leading < 0
-  if is_negative { Pose { w: -w, x: -x, y: -y, z: -z } } else { Pose { w, x, y, z } }
+  Pose { w, x, y, z }.standard()
 }
 
 fn rounded(part: F64) -> Part {
-  Part.from_float(part, :half_even) else panic("a unit quaternion's parts are from -1 to 1")
+  NinePlaces.from_float(part, :half_even) else panic("a unit quaternion's parts are from -1 to 1")
+}
+
+pub fn Pose.negated(self) -> Pose { Pose { w: -@w, x: -@x, y: -@y, z: -@z } }
+
+// Returns the same rotation, with its first nonzero part positive.
+pub fn Pose.standard(self) -> Pose {
+  claim result == self or result == Pose { w: -@w, x: -@x, y: -@y, z: -@z }
+  claim (result.w, result.x, result.y, result.z) >= (0, 0, 0, 0)
+
+  is_negative = [@w, @x, @y, @z].first_where(part => part != 0) is some(leading) and leading < 0
+  if is_negative { @negated() } else { self }
+}
+
+// True if the dot product with `previous` is positive. If it's zero, or there's no previous pose,
+// the first nonzero part has to be positive instead.
+pub spec fn Pose.follows(self, previous: Pose?) -> Bool {
+  product = if previous is some(Pose { w, x, y, z }) {
+    @w.units * w.units + @x.units * x.units + @y.units * y.units + @z.units * z.units
+  } else {
+    0
+  }
+
+  product > 0 or (product == 0 and (@w, @x, @y, @z) >= (0, 0, 0, 0))
+}
+
+// Returns the same rotation, with the sign that carries on from `previous` without a jump.
+pub fn Pose.following(self, previous: Pose?) -> Pose {
+  claim result.standard() == @standard() and result.follows(previous)
+
+  product = if previous is some(other) { @dot(other) } else { 0 }
+  if product > 0 { self } else if product < 0 { @negated() } else { @standard() }
+}
+
+// This is exact, since a float could take a tiny product for zero, or zero for a tiny product.
+fn Pose.dot(self, other: Pose) -> Int {
+  @w.units * other.w.units
+    + @x.units * other.x.units
+    + @y.units * other.y.units
+    + @z.units * other.z.units
 }

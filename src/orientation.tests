@@ -82,3 +82,26 @@ test "turns about any axis take the shorter way, however near to none or half a 
     }
   }
 }
+
+test "a pose follows the one before with whichever sign gives a positive dot product" {
+  pose = Pose { w: 0.28, x: 0, y: 0, z: -0.96 }
+  either = each(pose, pose.negated())
+  expect either.following(Pose { w: 1, x: 0, y: 0, z: 0 }) == pose
+  expect either.following(Pose { w: 0.6, x: 0, y: 0, z: 0.8 })
+    == Pose { w: -0.28, x: 0, y: 0, z: 0.96 }
+}
+
+test "with no pose before, or one that's half a turn away, the first nonzero part is positive" {
+  pose = Pose { w: 0, x: 0.6, y: -0.8, z: 0 }
+  either = each(pose, pose.negated())
+  expect either.following(none) == pose
+  expect either.following(Pose { w: 0, x: -0.8, y: -0.6, z: 0 }) == pose
+}
+
+test "the least dot product that isn't zero decides the sign" {
+  // The products are 10^-18 apart, which is too little for a float to tell at that size.
+  pose = Pose { w: 0.707106781, x: 0.707106782, y: 0, z: 0 }
+  previous = Pose { w: 0.707106781, x: -0.707106780, y: 0, z: 0 }
+  expect pose.following(previous) == pose
+  expect pose.following(previous.negated()) == pose.negated()
+}
