@@ -1,15 +1,9 @@
 // Runs the real main with --max-gap, on logs whose streams the owner worked out.
 import server/scenarios { CommandResult, read_file, run_command }
+import ./helpers { expect_stream }
 import ./main
 import ./pose_stream
 import ./ticks
-
-// Returns the summary.
-fn expect_stream(options: Str, log: Str, stream: Str) -> Text {
-  result = run_command("- {options}", input: "arrival_us,sensor,event_us,w,x,y,z\n{log}\n")
-  expect result.exit_code == 0 and result.stdout == "{pose_stream.header}{stream}\n"
-  result.stderr
-}
 
 test "the stream carries on after a sensor dies" with scenarios {
   log = """

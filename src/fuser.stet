@@ -2,6 +2,7 @@
 // have arrived, and a clock that its caller moves forward, just as it would on a live stream.
 must only panic explicitly
 
+import ./curve { Curve, Point }
 import ./orientation { Pose }
 import ./ticks { Rate, Time, tick_time }
 import ./track { MaxGap, Sample, Track, is_bridged }
@@ -26,7 +27,10 @@ fn Span.has(self, time: Int) -> Bool { @first <= time <= @last }
 pub type Fuser {
   pub readonly rate: Rate,
   pub readonly max_gap: MaxGap?,
+  pub readonly is_continuous: Bool,
   pub readonly feeds: List<Feed>,
+  // There's one for each sensor, which stays empty unless `is_continuous`.
+  pub readonly curves: List<Curve>,
   // The earliest and latest event times that have arrived, from any sensor.
   covered: Span? = none,
   // What was covered until the samples at `last_arrival` came.
@@ -131,7 +135,7 @@ fn Feed.certain_span(self, now: Int) -> Span? {
 }
 
 // Sensors are known by their positions in `promises`.
-pub fn Fuser.new(rate: Rate, max_gap: MaxGap?, promises: [Lateness]) -> Fuser {
+pub fn Fuser.new(rate: Rate, max_gap: MaxGap?, is_continuous: Bool, promises: [Lateness]) -> Fuser {
   require promises.size > 0
   claim not result.has_started()
   claim result.rate == rate and result.max_gap == max_gap
@@ -141,7 +145,7 @@ pub fn Fuser.new(rate: Rate, max_gap: MaxGap?, promises: [Lateness]) -> Fuser {
   }
 
   feeds = promises.map(lateness => Feed { lateness, track: Track.new(max_gap) })
-  Fuser { rate, max_gap, feeds }
+  Fuser { rate, max_gap, is_continuous, feeds, curves: promises.map(_ => Curve.new()) }
 }
 
 pub fn Fuser.has_started(self) -> Bool { @first_tick < @next_tick }
@@ -214,8 +218,8 @@ pub fn Fuser.receive(edit self, sensor: Size, sample: Sample) -> List<Revision> 
   // It gives the sensor's new pose, which is a change.
   claim every revision in result {
     revision.sensor == sensor
-      and @feeds[sensor].track.pose_at(revision.time) == revision.pose
-      and (old self).feeds[sensor].track.pose_at(revision.time) != revision.pose
+      and @feeds[sensor].track.pose_at(revision.time) == revision.pose.standard()
+      and (@is_continuous or (old self).feeds[sensor].track.pose_at(revision.time) != revision.pose)
   }
 
   // An emitted tick that isn't revised hasn't changed.
@@ -269,47 +273,58 @@ pub fn Fuser.receive(edit self, sensor: Size, sample: Sample) -> List<Revision> 
   }
 
   edit track = @feeds[sensor].track
-  earlier_poses =
-    List.filled_by(to - from, offset => track.pose_at(ticks.time_of(@rate, from + offset)))
-  prove every tick in from..to {
-    (earlier_poses[tick - from] is not none) == track.has_pose(tick_time(@rate, tick))
+  changes = if @is_continuous {
+    add_to_curve(edit @curves[sensor], edit track, @rate, sample, from, to)
+  } else {
+    add_to_track(edit track, @rate, sample, from, to)
   }
 
-  track.add(sample)
   span = @covered else Span { first: sample.time, last: sample.time }
   @covered = Span { first: min(span.first, sample.time), last: max(span.last, sample.time) }
   @last_arrival = @clock
 
   var revisions = List<Revision>()
-  for tick in from..to {
-    invariant every revision in revisions {
-      from <= revision.tick < tick
-        and revision.number == (old self).revision_count(revision.tick) + 1
-        and @revisions_by_tick.get(revision.tick) == revision.number
-    }
-
-    invariant every other: Int {
-      revisions.any(revision => revision.tick == other)
-        or @revisions_by_tick.get(other) == (old self).revisions_by_tick.get(other)
-    }
-
-    invariant every other in from..tick {
-      revisions.any(revision => revision.tick == other)
-        or (track.pose_at(tick_time(@rate, other)) == earlier_poses[other - from]
-          and track.has_pose(tick_time(@rate, other)) == (earlier_poses[other - from] is not none))
-    }
-
-    time = ticks.time_of(@rate, tick)
-    row = track.pose_at(time)
-    if earlier_poses[tick - from] == row { continue }
-    pose = row else never
+  for Point { tick, pose } in changes {
     count = @revisions_by_tick.get(tick) else 0
     number = count.checked_add(1) else panic("a tick has fewer revisions than there are samples")
     @revisions_by_tick[tick] = number
+    time = ticks.time_of(@rate, tick)
     revisions.push(Revision { tick, time, emitted_at: @clock, number, sensor, pose })
   }
 
   revisions
+}
+
+// Adds a sample whose reach is the ticks in from..to, and returns the poses that it changes.
+fn add_to_track(edit track: Track, rate: Rate, sample: Sample, from: Int, to: Int) -> List<Point> {
+  earlier_poses =
+    List.filled_by(to - from, offset => track.pose_at(ticks.time_of(rate, from + offset)))
+  track.add(sample)
+
+  var changes = List<Point>()
+  for tick in from..to {
+    pose = track.pose_at(ticks.time_of(rate, tick)) else never
+    if earlier_poses[tick - from] != pose { changes.push(Point { tick, pose }) }
+  }
+
+  changes
+}
+
+// Does the same with continuous signs, so the changes may go on past its reach.
+fn add_to_curve(
+  edit curve: Curve,
+  edit track: Track,
+  rate: Rate,
+  sample: Sample,
+  from: Int,
+  to: Int,
+) -> List<Point> {
+  track.add(sample)
+  poses = List.filled_by(
+    to - from,
+    offset => track.pose_at(ticks.time_of(rate, from + offset)) else never,
+  )
+  curve.revise(from, poses)
 }
 
 // Returns the range of emitted ticks that a sample at `time` would give a pose. Leaving out the
@@ -391,7 +406,7 @@ pub fn Fuser.emit(edit self) -> Frame? {
 
   claim if result is some(frame) {
     frame.poses.size == @feeds.size and every sensor in 0..@feeds.size {
-      @feeds[sensor].track.pose_at(frame.time) == frame.poses[sensor]
+      @feeds[sensor].track.pose_at(frame.time) == frame.poses[sensor]?.standard()
         and @feeds[sensor].track.has_pose(frame.time) == (frame.poses[sensor] is not none)
     }
   }
@@ -401,7 +416,8 @@ pub fn Fuser.emit(edit self) -> Frame? {
   time = ticks.time_of(@rate, tick)
   if not (@covered?.has(time) else false) { return none }
   (slowest, certain_from) = try last_to_be_certain(@feeds, time, @clock)
-  poses = @feeds.map(feed => feed.track.pose_at(time))
+  var poses = @feeds.map(feed => feed.track.pose_at(time))
+  if @is_continuous { append_to_curves(edit @curves, tick, edit poses) }
 
   if not @has_started() { @first_tick = tick }
   @next_tick = tick + 1
@@ -416,6 +432,13 @@ pub fn Fuser.emit(edit self) -> Frame? {
   }
 
   Frame { tick, time, emitted_at: max(certain_from, @last_arrival), waited_for, poses }
+}
+
+// Gives each sensor's pose its sign.
+fn append_to_curves(edit curves: [Curve], tick: Int, edit poses: [Pose?]) {
+  for sensor in 0..poses.size {
+    if poses[sensor] is some(pose) { poses[sensor] = curves[sensor].append(tick, pose) }
+  }
 }
 
 // If the rig lacked a sample on one side of `time` until `last_arrival`, returns a sensor that sent

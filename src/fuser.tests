@@ -2,7 +2,7 @@ import ./helpers { turned }
 
 // Has a tick every 100 microseconds.
 fn fuser_with(promises: [Lateness], max_gap: MaxGap? = none) -> Fuser {
-  Fuser.new(10_000, max_gap, promises)
+  Fuser.new(10_000, max_gap, is_continuous: false, promises)
 }
 
 // Returns the tick and the number of each revision that the sample causes.

@@ -1,4 +1,6 @@
+import server/scenarios { run_command }
 import ./orientation { Orientation, Pose }
+import ./pose_stream
 
 // Returns a rotation about the z axis.
 pub fn turned(degrees: F64) -> Orientation {
@@ -16,4 +18,11 @@ pub fn degrees_between(a: Pose, b: Pose) -> F64 {
 
 pub fn tooltips(svg: Str) -> List<Text> {
   svg.lines().filter_map(line => "{(try line.cut_text("<title>").1).cut('<').0}")
+}
+
+// Runs the command on these rows of a log, and returns the summary.
+pub fn expect_stream(options: Str, log: Str, stream: Str) -> Text {
+  result = run_command("- {options}", input: "arrival_us,sensor,event_us,w,x,y,z\n{log}\n")
+  expect result.exit_code == 0 and result.stdout == "{pose_stream.header}{stream}\n"
+  result.stderr
 }

@@ -20,6 +20,7 @@ data Options {
   rate: Rate,           // ticks per second, such as 60 or 29.97
   lateness: Promises,   // a sensor and its promised maximum lateness, such as hip=20ms
   max_gap: MaxGap?,     // the longest gap to interpolate across, past which a sensor is missing
+  continuous: Bool,     // keep each sensor's w, x, y and z from jumping to their negatives
   out: cli.File?,       // where to save the pose stream, which is otherwise printed
   timeline: cli.File?,  // where to save an SVG timeline of when each tick became final
 }
@@ -36,6 +37,7 @@ Options is cli.Cli {
   rate as "-r --rate HZ",
   lateness as "-l --lateness SENSOR=TIME",
   max_gap as "-g --max-gap TIME",
+  continuous as "-c --continuous",
   out as "-o --out FILE",
   timeline as "-t --timeline FILE"
 }
@@ -106,12 +108,19 @@ fn run(options: Options) {
   var finality = Finality.new(timeline.max_columns), missing = Missing.new(sensors.size)
   io.save_or_print(options.out?.path(), add => {
     add(pose_stream.header)
-    _ = replay.replay(options.rate, options.max_gap, sensors, arrivals, event => {
-      summary.add(event)
-      finality.add(event)
-      missing.add(event)
-      add(pose_stream.rows(event, sensors))
-    })
+    _ = replay.replay(
+      options.rate,
+      options.max_gap,
+      options.continuous,
+      sensors,
+      arrivals,
+      event => {
+        summary.add(event)
+        finality.add(event)
+        missing.add(event)
+        add(pose_stream.rows(event, sensors))
+      },
+    )
   }) catch e {
     fail Stop { failure: :lost_output, message: "can't write the pose stream: {e}" }
   }

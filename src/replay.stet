@@ -33,6 +33,7 @@ pub spec fn is_log_of(arrivals: [Arrival], sensors: [Sensor]) -> Bool {
 pub fn replay<E>(
   rate: Rate,
   max_gap: MaxGap?,
+  is_continuous: Bool,
   sensors: [Sensor],
   arrivals: [Arrival],
   handle: fn(Event) fails E,
@@ -53,7 +54,7 @@ pub fn replay<E>(
   // The last row for each tick and sensor is the one that the whole log gives.
   claim if succeeds { result.is_up_to_date() }
 
-  var fuser = Fuser.new(rate, max_gap, sensors.map(sensor => sensor.lateness))
+  var fuser = Fuser.new(rate, max_gap, is_continuous, sensors.map(sensor => sensor.lateness))
   var stream = Stream.new(rate, max_gap, sensors)
   for position, arrival in arrivals {
     // The fuser's state is just what the stream's history implies.

@@ -165,14 +165,21 @@ fn real_stream(
   var stream = List<(Label, Pose?)>()
   rate: Rate = ticks.Hertz.units(kilohertz * 1_000_000_000)
   limit = max_gap.map(gap => MaxGap(gap * 1us))
-  _ = replay(rate, limit, sensors, arrivals.sorted_by(arrival => arrival.at), event => match event {
-    :emitted(Frame { emitted_at, tick, time, poses, .. }) => for sensor, pose in poses {
-      stream.push((Label { emitted_at, tick, time, revision: 0, sensor }, pose))
-    }
-    :revised(Revision { emitted_at, tick, time, number, sensor, pose }) => {
-      stream.push((Label { emitted_at, tick, time, revision: number, sensor }, pose))
-    }
-  })
+  _ = replay(
+    rate,
+    limit,
+    false,
+    sensors,
+    arrivals.sorted_by(arrival => arrival.at),
+    event => match event {
+      :emitted(Frame { emitted_at, tick, time, poses, .. }) => for sensor, pose in poses {
+        stream.push((Label { emitted_at, tick, time, revision: 0, sensor }, pose))
+      }
+      :revised(Revision { emitted_at, tick, time, number, sensor, pose }) => {
+        stream.push((Label { emitted_at, tick, time, revision: number, sensor }, pose))
+      }
+    },
+  )
 
   stream
 }
@@ -243,7 +250,7 @@ test "every tick of a long gap is handled once, and so is every revision of it" 
   arrivals = arrivals_of([(0, 0, 0.0), (5000, 5000, 0.0), (6000, 2500, 90.0)])
 
   var handled = List<(Int, Int)>()
-  _ = replay(1_000_000, none, sensors, arrivals, event => handled.push(match event {
+  _ = replay(1_000_000, none, false, sensors, arrivals, event => handled.push(match event {
     :emitted(frame) => (frame.tick, 0)
     :revised(revision) => (revision.tick, revision.number)
   }))
@@ -263,7 +270,7 @@ test "an event that can't be handled ends the replay, whether it's a tick or a r
   // There are four ticks, two revisions and another tick.
   lost = each(0..7)
   var handled = 0
-  expect replay(1_000_000, none, sensors, arrivals, _ => {
+  expect replay(1_000_000, none, false, sensors, arrivals, _ => {
     handled += 1
     if handled > lost { fail Lost { position: handled - 1 } }
   }) fails Lost { position: lost }
