@@ -154,6 +154,7 @@ fn real_stream(
   max_gap: Gap?,
   promises: [Promise],
   log: [Sent],
+  is_continuous: Bool = false,
 ) -> List<(Label, Pose?)> {
   sensors = promises.map(promise => Sensor { name: "any", lateness: promise * 1us })
   arrivals = log.map(sent => Arrival {
@@ -168,7 +169,7 @@ fn real_stream(
   _ = replay(
     rate,
     limit,
-    false,
+    is_continuous,
     sensors,
     arrivals.sorted_by(arrival => arrival.at),
     event => match event {
@@ -201,7 +202,45 @@ fn expect_same_streams(
     expect degrees_between(pose, expected) < 1e-6
   }
 
+  expect_continuous(real_stream(kilohertz, max_gap, promises, log, is_continuous: true), real)
   real.count(row => row.0.revision > 0)
+}
+
+// Reads a stream with --continuous as its user would, beside the one without. It goes by the
+// printed numbers, since the model's angles can't say how a half turn is rounded.
+fn expect_continuous(stream: [(Label, Pose?)], plain: [(Label, Pose?)]) {
+  var last_rows = Map<(Int, Int), Pose>(), turns = List<(Label, Pose?)>()
+  for (label, row) in stream {
+    key = (label.sensor, label.tick)
+    if row is some(pose) {
+      expect_sign(pose, last_rows, key)
+      had = last_rows.put(key, pose)
+      expect had != pose
+      if had == pose.negated() { continue }
+    }
+
+    turns.push((label, row?.standard()))
+  }
+
+  for key, pose in last_rows { expect_sign(pose, last_rows, key) }
+
+  // Apart from the flips, which take revision numbers too, the rows are the same.
+  expect without_numbers(turns) == without_numbers(plain)
+}
+
+fn without_numbers(stream: [(Label, Pose?)]) -> List<(Label, Pose?)> {
+  stream.map(((label, row)) => (Label { ..label, revision: min(label.revision, 1) }, row))
+}
+
+fn expect_sign(pose: Pose, last_rows: Map<(Int, Int), Pose>, key: (Int, Int)) {
+  var product = 0
+  if last_rows.keys().filter(other => other.0 == key.0 and other.1 < key.1).max() is some(before) {
+    Pose { w, x, y, z } = last_rows[before]
+    pairs = [(pose.w, w), (pose.x, x), (pose.y, y), (pose.z, z)]
+    product = pairs.sum(((a, b)) => a.units * b.units)
+  }
+
+  expect product > 0 or (product == 0 and (pose.w, pose.x, pose.y, pose.z) > (0, 0, 0, 0))
 }
 
 test "the stream matches the model" (

@@ -1,6 +1,6 @@
 // Runs the real main on logs like a real rig's, and compares all that it prints with a slow model
-// of SPEC.md and --max-gap. The sensors turn about any axis, the clocks are far from 0, and the
-// rates are uneven.
+// of SPEC.md, --max-gap and --continuous. The sensors turn about any axis, the clocks are far from
+// 0, and the rates are uneven.
 import random
 import server/scenarios { read_file, run_command }
 import ./helpers { tooltips }
@@ -38,8 +38,8 @@ fn part_way(from: Quaternion, to: Quaternion, fraction: F64) -> Quaternion {
 }
 
 // True if the two would print the same, but for their last place.
-fn is_same_rotation(a: Quaternion, b: Quaternion) -> Bool {
-  [1.0, -1.0].any(sign => [0, 1, 2, 3].all(part => (a[part] - sign * b[part]).abs() < 1e-9))
+fn is_same_pose(a: Quaternion, b: Quaternion) -> Bool {
+  [0, 1, 2, 3].all(part => (a[part] - b[part]).abs() < 1e-9)
 }
 
 data Line { arrival: Int, sensor: Size, event: Int, quaternion: Quaternion }
@@ -51,6 +51,7 @@ data Rig {
   promises: List<Int>,
   lines: List<Line>,
   max_gap: Int? = none,
+  is_continuous: Bool = false,
 }
 
 data Row { emitted_at: Int, tick: Int, revision: Int, sensor: Size, pose: Quaternion? }
@@ -99,6 +100,19 @@ fn Rig.pose(self, arrived: [Line], sensor: Size, tick: Int) -> Quaternion? {
   part_way(unit(before.quaternion), unit(after.quaternion), fraction)
 }
 
+// Returns the pose with the sign that it has after `rows`. These logs have no exact half turns.
+fn Rig.signed_pose(self, arrived: [Line], rows: [Row], sensor: Size, tick: Int) -> Quaternion? {
+  pose = try @pose(arrived, sensor, tick)
+  earlier = rows.filter(row => row.sensor == sensor and row.tick < tick and row.pose is not none)
+  guide = if @is_continuous and earlier.sorted_by(row => row.tick).last()?.pose is some(previous) {
+    dot(pose, previous)
+  } else {
+    pose.first_where(part => part.abs() >= 5e-10) else panic("it isn't zero")
+  }
+
+  if guide < 0.0 { scaled(pose, -1.0) } else { pose }
+}
+
 // Visits each moment at which a sample arrives or a promise runs out.
 fn Rig.modelled_rows(self) -> List<Row> {
   start = Int((i128(@origin) * @microhertz).floor_div(trillion))
@@ -119,9 +133,9 @@ fn Rig.modelled_rows(self) -> List<Row> {
       for tick in emitted {
         own = rows.filter(row => row.tick == tick)
         latest = own.last_where(row => row.sensor == line.sensor) else panic("it was emitted")
-        pose = @pose(arrived, line.sensor, tick)
+        pose = @signed_pose(arrived, rows, line.sensor, tick)
         if pose is none and latest.pose is none { continue }
-        if (pose, latest.pose) is (some(new), some(had)) and is_same_rotation(new, had) { continue }
+        if (pose, latest.pose) is (some(new), some(had)) and is_same_pose(new, had) { continue }
         revision = own.count(row => row.revision > 0) + 1
         rows.push(Row { emitted_at: now, tick, revision, sensor: line.sensor, pose })
       }
@@ -134,7 +148,7 @@ fn Rig.modelled_rows(self) -> List<Row> {
 
       emitted.push(tick)
       for sensor in sensors {
-        pose = @pose(arrived, sensor, tick)
+        pose = @signed_pose(arrived, rows, sensor, tick)
         rows.push(Row { emitted_at: now, tick, revision: 0, sensor, pose })
       }
     }
@@ -198,6 +212,7 @@ fn Rig.options(self) -> Text {
   var options = "--rate {@microhertz / 1_000_000}.{(@microhertz % 1_000_000).zero_pad(6)}"
   for sensor, promise in @promises { options.add(" --lateness s{sensor}={promise}us") }
   if @max_gap is some(gap) { options.add(" --max-gap {gap}us") }
+  if @is_continuous { options.add(" --continuous") }
   options
 }
 
@@ -211,7 +226,8 @@ fn Rig.expect_printed(self, printed: Str, row: Row) {
 
   parts = printed[labels.size..].split(',').map(part => part.to_float() else panic("it's a number"))
   [w, x, y, z] = parts else panic("a pose has four parts")
-  expect is_same_rotation([w, x, y, z], pose)
+  expect is_same_pose([w, x, y, z], pose)
+  if @is_continuous { return }
   expect parts.first_where(part => part != 0.0) is some(leading) and leading > 0.0
 }
 
@@ -355,4 +371,30 @@ test "with a longest gap, a rig's stream matches the model" (seed: u32) with sce
   origin = rng.choice(origins) else panic("there are origins")
   rig = generated_rig(edit rng, microhertz, origin).with_max_gap(edit rng)
   scenarios.run(main.main, autostart: false, () => { _ = rig.expect_same_as_model() })
+}
+
+test "with continuous signs, a rig's stream matches the model" (seed: u32) with scenarios {
+  var rng = random.new(seed)
+  microhertz = rng.choice(rates) else panic("there are rates")
+  origin = rng.choice(origins) else panic("there are origins")
+  rig = Rig { ..generated_rig(edit rng, microhertz, origin), is_continuous: true }
+  scenarios.run(main.main, autostart: false, () => {
+    _ = rig.expect_same_as_model()
+    _ = rig.with_max_gap(edit rng).expect_same_as_model()
+  })
+}
+
+test "so it does with plenty of revisions that only flip a sign" with scenarios {
+  has_max_gap = each(false, true)
+  scenarios.run(main.main, autostart: false, () => {
+    var rng = random.new(5), flips = 0
+    for _ in 0..30 {
+      var rig = generated_rig(edit rng, 29_970_000, -100_000)
+      if has_max_gap { rig = rig.with_max_gap(edit rng) }
+      flips += Rig { ..rig, is_continuous: true }.expect_same_as_model()
+      flips -= rig.modelled_rows().count(row => row.revision > 0)
+    }
+
+    expect flips > 30
+  })
 }
