@@ -23,6 +23,19 @@ check_stream() {
     END { print ticks + 0, revisions + 0 }' poses.csv
 }
 
+# Fails if a pose jumps from the tick before, either as it comes or among the last rows.
+check_curves() {
+  awk -F, '
+    function check(tick, sensor,    now, before, part, product) {
+      if (split(last[tick - 1, sensor], before, " ") < 4) return
+      split(last[tick, sensor], now, " ")
+      for (part = 1; part <= 4; part++) product += now[part] * before[part]
+      if (product < 0) { print sensor " jumps at tick " tick > "/dev/stderr"; exit 1 }
+    }
+    NR > 1 && $6 != "" { last[$2, $5] = $6 " " $7 " " $8 " " $9; check($2, $5); rows[NR] = $2 "," $5 }
+    END { for (row in rows) { split(rows[row], key, ","); check(key[1], key[2]) } }' poses.csv
+}
+
 # Seventeen trackers at 100 Hz for five minutes, with every thousandth sample late.
 awk 'BEGIN {
   print "arrival_us,sensor,event_us,w,x,y,z"
@@ -38,6 +51,12 @@ promises=$(awk 'BEGIN { for (sensor = 0; sensor < 17; sensor++) print "--latenes
 counts=$(check_stream 100 20000)
 [ "$counts" = "30001 510" ] || { echo "the rig gave $counts"; exit 1; }
 [ "$(wc -c < timeline.svg)" -lt 1000000 ] || { echo "the timeline is too large"; exit 1; }
+
+# Some of those late samples send their tracker the other way around, and flip its later poses.
+"$PROGRAM" rig.csv --rate 100 $promises --continuous --out poses.csv
+counts=$(check_stream 100 20000)
+[ "${counts% *}" = 30001 ] && [ "${counts#* }" -gt 510 ] || { echo "the curves gave $counts"; exit 1; }
+check_curves
 
 # Half a million samples that arrive in reverse order, all within their promise.
 awk 'BEGIN {
@@ -67,3 +86,9 @@ counts=$(check_stream 60 20000)
 # Each of the 71,999 empty rows is filled. The last five are filled once 100 ms of the gap is left,
 # and the samples after that revise them 2 + 4 + 5 + 7 + 9 more times.
 [ "$counts" = "73201 72026" ] || { echo "the backlog gave $counts"; exit 1; }
+
+# Nor does a sample with --continuous go over the gap, to find the pose that's after it.
+timeout 60 "$PROGRAM" backlog.csv -r 60 -l hip=20ms -l knee=20ms -g 100ms --continuous --out poses.csv
+counts=$(check_stream 60 20000)
+[ "$counts" = "73201 72026" ] || { echo "the backlog's curves gave $counts"; exit 1; }
+check_curves
