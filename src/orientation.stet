@@ -100,6 +100,7 @@ pub fn Pose.standard(self) -> Pose {
 // True if the dot product with `previous` is positive. If it's zero, or there's no previous pose,
 // the first nonzero part has to be positive instead.
 pub spec fn Pose.follows(self, previous: Pose?) -> Bool {
+  opaque
   product = if previous is some(Pose { w, x, y, z }) {
     @w.units * w.units + @x.units * x.units + @y.units * y.units + @z.units * z.units
   } else {
