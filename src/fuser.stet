@@ -2,7 +2,9 @@
 // have arrived, and a clock that its caller moves forward, just as it would on a live stream.
 must only panic explicitly
 
-import ./curve { Curve, Point }
+part proofs/fuser
+
+import ./curve { Curve, Point, has_none_before, is_in_tick_order }
 import ./orientation { Pose }
 import ./ticks { Rate, Time, tick_time }
 import ./track { MaxGap, Sample, Track, is_bridged }
@@ -50,6 +52,10 @@ pub type Fuser {
   claim every sensor, _ in @late_sensors { sensor < @feeds.size }
   claim every tick, _ in @revisions_by_tick { @first_tick <= tick < @next_tick }
   claim every feed in @feeds { feed.track.max_gap == @max_gap }
+  claim @curves.size == @feeds.size
+  claim if @is_continuous {
+    are_curves_of(@curves, @feeds, @rate, @first_tick, @next_tick)
+  }
   claim if @covered is some(span) { is_span_of(span, @feeds) }
   claim if @covered is none {
     every feed in @feeds { not feed.track.has_by(ticks.max_time) }
@@ -138,7 +144,7 @@ fn Feed.certain_span(self, now: Int) -> Span? {
 pub fn Fuser.new(rate: Rate, max_gap: MaxGap?, is_continuous: Bool, promises: [Lateness]) -> Fuser {
   require promises.size > 0
   claim not result.has_started()
-  claim result.rate == rate and result.max_gap == max_gap
+  claim result.rate == rate and result.max_gap == max_gap and result.is_continuous == is_continuous
   claim result.feeds.map(feed => feed.lateness) == promises
   claim every feed in result.feeds {
     every time: Int { not feed.track.has(time) }
@@ -170,6 +176,11 @@ pub fn Fuser.wait_until(edit self, time: Int) {
 
 pub spec fn Fuser.revision_count(self, tick: Int) -> Int { @revisions_by_tick.get(tick) else 0 }
 
+// True if `row` has the sign that the fuser now gives this tick.
+pub spec fn has_sign(is_continuous: Bool, curve: Curve, tick: Int, row: Pose?) -> Bool {
+  if is_continuous { row == curve.at(tick) } else { row == row?.standard() }
+}
+
 // True if a sample with this event time breaks its promise by arriving at `now`.
 pub fn is_late(time: Time, lateness: Lateness, now: Int) -> Bool {
   claim result == (now - time > lateness.micros())
@@ -188,13 +199,15 @@ proof fn only_late_samples_reach_what_is_certain(feed: Feed, time: Int, newcomer
 pub fn Fuser.receive(edit self, sensor: Size, sample: Sample) -> List<Revision> {
   require sensor < @feeds.size
   claim terminates
-  claim @rate == old @rate and @max_gap == old @max_gap
+  claim @rate == old @rate and @max_gap == old @max_gap and @is_continuous == old @is_continuous
   claim @clock == old @clock and @last_arrival == @clock
   claim @first_tick == old @first_tick and @next_tick == old @next_tick
   claim @feeds.size == old @feeds.size
   claim @feeds[sensor].lateness == old @feeds[sensor].lateness
   claim every other in 0..@feeds.size {
-    other == sensor or identical(@feeds[other], old @feeds[other])
+    other == sensor
+      or (identical(@feeds[other], old @feeds[other])
+        and identical(@curves[other], old @curves[other]))
   }
 
   // The sensor has the new sample, and its others stay as they were.
@@ -215,21 +228,27 @@ pub fn Fuser.receive(edit self, sensor: Size, sample: Sample) -> List<Revision> 
     every earlier in 0..later { result[earlier].tick < result[later].tick }
   }
 
-  // It gives the sensor's new pose, which is a change.
+  // It gives the sensor's new pose, which is a change, if only of its sign.
   claim every revision in result {
     revision.sensor == sensor
-      and @feeds[sensor].track.pose_at(revision.time) == revision.pose.standard()
-      and (@is_continuous or (old self).feeds[sensor].track.pose_at(revision.time) != revision.pose)
+      and @feeds[sensor].track.gives(revision.time, revision.pose)
+      and has_sign(@is_continuous, @curves[sensor], revision.tick, revision.pose)
+      and if @is_continuous {
+        (old self).curves[sensor].at(revision.tick) != revision.pose
+      } else {
+        not (old self).feeds[sensor].track.gives(revision.time, revision.pose)
+      }
   }
 
   // An emitted tick that isn't revised hasn't changed.
   claim every tick in @first_tick..@next_tick {
     result.any(revision => revision.tick == tick)
       or (@revision_count(tick) == (old self).revision_count(tick)
-        and @feeds[sensor].track.pose_at(tick_time(@rate, tick))
-          == (old self).feeds[sensor].track.pose_at(tick_time(@rate, tick))
-        and @feeds[sensor].track.has_pose(tick_time(@rate, tick))
-          == (old self).feeds[sensor].track.has_pose(tick_time(@rate, tick)))
+        and @feeds[sensor].track.is_unchanged_at(
+          (old self).feeds[sensor].track,
+          tick_time(@rate, tick),
+        )
+        and @curves[sensor].at(tick) == (old self).curves[sensor].at(tick))
   }
 
   // A sample that keeps its promise never changes a tick that's certain, or one that's after it.
@@ -259,18 +278,7 @@ pub fn Fuser.receive(edit self, sensor: Size, sample: Sample) -> List<Revision> 
 
   proof if @has_started() { emitted_ticks_are_in_range(old self) }
   (from, to) = @ticks_in_reach(sensor, sample.time)
-  prove every tick in from..to {
-    is_late(sample.time, @feeds[sensor].lateness, @clock)
-      or (tick_time(@rate, tick) < sample.time
-        and not @feeds[sensor].is_certain(tick_time(@rate, tick), @clock - 1))
-  } by {
-    only_late_samples_reach_what_is_certain(
-      @feeds[sensor],
-      tick_time(@rate, tick),
-      sample.time,
-      @clock,
-    )
-  }
+  proof on_time_samples_reach_only_what_is_uncertain(old self, sensor, sample.time, from, to)
 
   edit track = @feeds[sensor].track
   changes = if @is_continuous {
@@ -279,12 +287,33 @@ pub fn Fuser.receive(edit self, sensor: Size, sample: Sample) -> List<Revision> 
     add_to_track(edit track, @rate, sample, from, to)
   }
 
+  proof if @is_continuous {
+    curves_after_sample(old self, @curves, @feeds, sensor, sample.time, from, to, changes)
+  }
+
+  prove every change in changes { from < to and from <= change.tick < @next_tick }
+
   span = @covered else Span { first: sample.time, last: sample.time }
   @covered = Span { first: min(span.first, sample.time), last: max(span.last, sample.time) }
   @last_arrival = @clock
 
   var revisions = List<Revision>()
-  for Point { tick, pose } in changes {
+  for position, Point { tick, pose } in changes {
+    invariant revisions.size == position and every done, revision in revisions {
+      revision.tick == changes[done].tick
+        and revision.pose == changes[done].pose
+        and revision.time == tick_time(@rate, revision.tick)
+        and revision.emitted_at == @clock
+        and revision.sensor == sensor
+        and revision.number == (old self).revision_count(revision.tick) + 1
+        and @revisions_by_tick.get(revision.tick) == revision.number
+    }
+
+    invariant every other: Int {
+      revisions.any(revision => revision.tick == other)
+        or @revisions_by_tick.get(other) == (old self).revisions_by_tick.get(other)
+    }
+
     count = @revisions_by_tick.get(tick) else 0
     number = count.checked_add(1) else panic("a tick has fewer revisions than there are samples")
     @revisions_by_tick[tick] = number
@@ -292,17 +321,43 @@ pub fn Fuser.receive(edit self, sensor: Size, sample: Sample) -> List<Revision> 
     revisions.push(Revision { tick, time, emitted_at: @clock, number, sensor, pose })
   }
 
+  prove every position, change in changes { revisions[position].tick == change.tick }
   revisions
 }
 
 // Adds a sample whose reach is the ticks in from..to, and returns the poses that it changes.
 fn add_to_track(edit track: Track, rate: Rate, sample: Sample, from: Int, to: Int) -> List<Point> {
+  proved require is_in_reach(track, rate, sample.time, from, to)
+  claim terminates
+  claim is_added(track, old track, sample) and is_in_tick_order(result)
+  claim every change in result {
+    from <= change.tick < to
+      and change.pose == change.pose.standard()
+      and track.gives(tick_time(rate, change.tick), change.pose)
+      and not (old track).gives(tick_time(rate, change.tick), change.pose)
+  }
+
+  claim every tick in from..to {
+    result.any(change => change.tick == tick)
+      or track.is_unchanged_at(old track, tick_time(rate, tick))
+  }
+
   earlier_poses =
     List.filled_by(to - from, offset => track.pose_at(ticks.time_of(rate, from + offset)))
+  prove every tick in from..to {
+    (earlier_poses[tick - from] is not none) == track.has_pose(tick_time(rate, tick))
+  }
+
   track.add(sample)
 
   var changes = List<Point>()
   for tick in from..to {
+    invariant every change in changes { from <= change.tick < tick }
+    invariant every other in from..tick {
+      changes.any(change => change.tick == other)
+        or track.is_unchanged_at(old track, tick_time(rate, other))
+    }
+
     pose = track.pose_at(ticks.time_of(rate, tick)) else never
     if earlier_poses[tick - from] != pose { changes.push(Point { tick, pose }) }
   }
@@ -319,11 +374,19 @@ fn add_to_curve(
   from: Int,
   to: Int,
 ) -> List<Point> {
+  proved require is_in_reach(track, rate, sample.time, from, to)
+  claim terminates
+  claim is_added(track, old track, sample) and curve.differs_by(old curve, result)
+  claim every change in result { from < to and from <= change.tick }
+  claim has_rotations(curve, old curve, track, rate, from, to)
+
   track.add(sample)
   poses = List.filled_by(
     to - from,
     offset => track.pose_at(ticks.time_of(rate, from + offset)) else never,
   )
+  prove every tick in from..to { track.gives(tick_time(rate, tick), poses[tick - from]) }
+
   curve.revise(from, poses)
 }
 
@@ -357,6 +420,7 @@ pub fn Fuser.emit(edit self) -> Frame? {
   claim if result is none { identical(self, old self) }
   claim identical(@feeds, old @feeds) and @rate == old @rate and @clock == old @clock
   claim @max_gap == old @max_gap and @last_arrival == old @last_arrival
+  claim @is_continuous == old @is_continuous
 
   claim every tick: Int { @revision_count(tick) == (old self).revision_count(tick) }
   claim if result is some(frame) { @revision_count(frame.tick) == 0 }
@@ -406,10 +470,14 @@ pub fn Fuser.emit(edit self) -> Frame? {
 
   claim if result is some(frame) {
     frame.poses.size == @feeds.size and every sensor in 0..@feeds.size {
-      @feeds[sensor].track.pose_at(frame.time) == frame.poses[sensor]?.standard()
+      @feeds[sensor].track.gives(frame.time, frame.poses[sensor])
         and @feeds[sensor].track.has_pose(frame.time) == (frame.poses[sensor] is not none)
+        and has_sign(@is_continuous, @curves[sensor], frame.tick, frame.poses[sensor])
     }
   }
+
+  // The earlier ticks keep their signs.
+  claim if result is some(frame) { are_same_but_at(old @curves, @curves, frame.tick) }
 
   if @last_arrival >= @clock { return none }
   tick = if @has_started() { @next_tick } else { try @earliest_tick() }
@@ -417,10 +485,17 @@ pub fn Fuser.emit(edit self) -> Frame? {
   if not (@covered?.has(time) else false) { return none }
   (slowest, certain_from) = try last_to_be_certain(@feeds, time, @clock)
   var poses = @feeds.map(feed => feed.track.pose_at(time))
-  if @is_continuous { append_to_curves(edit @curves, tick, edit poses) }
+  prove every sensor, feed in @feeds {
+    feed.track.gives(time, poses[sensor])
+      and feed.track.has_pose(time) == (poses[sensor] is not none)
+  }
 
   if not @has_started() { @first_tick = tick }
   @next_tick = tick + 1
+  if @is_continuous {
+    append_to_curves(edit @curves, tick, edit poses)
+    proof curves_after_tick(old self, @curves, tick, poses)
+  }
 
   waited_for = if certain_from <= @last_arrival and @silence_ended_by(time) is some(sensor) {
     sensor
@@ -436,7 +511,23 @@ pub fn Fuser.emit(edit self) -> Frame? {
 
 // Gives each sensor's pose its sign.
 fn append_to_curves(edit curves: [Curve], tick: Int, edit poses: [Pose?]) {
+  proved require curves.size == poses.size and tick < Int.max_value()
+  proved require every curve in curves {
+    every other: Int { other < tick or curve.at(other) is none }
+  }
+
+  claim terminates
+  claim are_same_but_at(old curves, curves, tick)
+  claim every sensor, pose in poses {
+    pose == curves[sensor].at(tick) and pose?.standard() == (old poses)[sensor]?.standard()
+  }
+
   for sensor in 0..poses.size {
+    invariant are_same_but_at(old curves, curves, tick)
+    invariant every other in sensor..poses.size { curves[other].at(tick) is none }
+    invariant every other in 0..sensor { poses[other] == curves[other].at(tick) }
+    invariant every other, pose in poses { pose?.standard() == (old poses)[other]?.standard() }
+
     if poses[sensor] is some(pose) { poses[sensor] = curves[sensor].append(tick, pose) }
   }
 }

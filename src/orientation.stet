@@ -75,7 +75,7 @@ pub fn Orientation.pose(self) -> Pose {
     [result.x, result.y, result.z, result.w] == @quaternion.parts.map(part => rounded(part) * sign)
   }
 
-  claim (result.w, result.x, result.y, result.z) >= (0, 0, 0, 0)
+  claim (result.w, result.x, result.y, result.z) >= (0, 0, 0, 0) and result.standard() == result
 
   parts = @quaternion.parts
   (x, y, z, w) = (rounded(parts[0]), rounded(parts[1]), rounded(parts[2]), rounded(parts[3]))

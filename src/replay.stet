@@ -1,13 +1,17 @@
 // Plays a log of arrivals to a fuser, as if they were coming in live.
 must only panic explicitly
 
-part proofs/replay, proofs/promptness
+part proofs/replay, proofs/promptness, proofs/signs
 
-import ./fuser { Feed, Frame, Fuser, Lateness, Revision, is_covered, is_late }
+import ./curve { Curve, never_jumps }
+import ./fuser {
+  Feed, Frame, Fuser, Lateness, Revision, are_same_but_at, curve_starts_with_the_stream, has_sign,
+  is_covered, is_late,
+}
 import ./orientation { Pose }
 import ./stream {
   Stream, count_for, has_both_sides, has_sample, is_current, is_prompt, is_reopened, is_row_in,
-  is_settled, latest_pose,
+  is_settled, is_signed_in, latest_pose, pose_before,
 }
 import ./ticks { Rate, Time, tick_time }
 import ./track { MaxGap, Sample, Track }
@@ -40,7 +44,10 @@ pub fn replay<E>(
 ) -> Stream {
   proved require sensors.size > 0 and is_log_of(arrivals, sensors)
   claim if succeeds {
-    result.rate == rate and result.max_gap == max_gap and result.sensors == sensors
+    result.rate == rate
+      and result.max_gap == max_gap
+      and result.is_continuous == is_continuous
+      and result.sensors == sensors
   }
 
   // Every arrival is taken in once, and in order.
@@ -55,12 +62,13 @@ pub fn replay<E>(
   claim if succeeds { result.is_up_to_date() }
 
   var fuser = Fuser.new(rate, max_gap, is_continuous, sensors.map(sensor => sensor.lateness))
-  var stream = Stream.new(rate, max_gap, sensors)
+  var stream = Stream.new(rate, max_gap, is_continuous, sensors)
   for position, arrival in arrivals {
     // The fuser's state is just what the stream's history implies.
     invariant is_in_step(fuser, stream)
     invariant stream.rate == rate
       and stream.max_gap == max_gap
+      and stream.is_continuous == is_continuous
       and stream.sensors == sensors
       and identical(stream.log, arrivals[..position])
 
@@ -74,7 +82,7 @@ pub fn replay<E>(
 
   // The clock runs on after the log ends, so that the last ticks wait out their promises too.
   emit_before(edit fuser, edit stream, Int.max_value(), handle)
-  proof is_up_to_date(fuser.feeds, stream)
+  proof is_up_to_date(fuser, stream)
   stream
 }
 
@@ -86,13 +94,15 @@ fn emit_before<E>(edit fuser: Fuser, edit stream: Stream, time: Int, handle: fn(
   claim if succeeds and fuser.last_arrival < time { stream.has_none_due(time - 1) }
   claim stream.rate == old stream.rate
     and stream.max_gap == old stream.max_gap
+    and stream.is_continuous == old stream.is_continuous
     and stream.sensors == old stream.sensors
     and identical(stream.log, old stream.log)
 
   proof waiting_keeps_ticks_certain(fuser.feeds, stream, fuser.clock, time)
   fuser.wait_until(time)
+  spec var curves = fuser.curves
   while fuser.emit() is some(frame) {
-    invariant is_in_step(fuser, stream) and fuser.clock == time
+    invariant is_in_step(fuser, stream) and fuser.clock == time and identical(curves, fuser.curves)
     invariant has_none_overdue(stream, stream.log, fuser.last_arrival)
 
     proof agree_on_certainty(fuser, stream)
@@ -104,9 +114,11 @@ fn emit_before<E>(edit fuser: Fuser, edit stream: Stream, time: Int, handle: fn(
     }
 
     proof poses_after_tick(fuser.feeds, stream.frames, stream.revisions, frame)
+    proof signs_after_tick(curves, fuser, stream.frames, stream.revisions, frame)
     proof new_tick_is_certain(fuser.feeds, stream, time, frame)
     proof next_tick_is_prompt(stream, fuser.last_arrival, frame)
     stream.emit(frame, handle)
+    spec curves = fuser.curves
   }
 
   proof agree_on_certainty(fuser, stream)
@@ -123,10 +135,11 @@ fn receive<E>(edit fuser: Fuser, edit stream: Stream, arrival: Arrival, handle: 
 
   claim stream.rate == old stream.rate
     and stream.max_gap == old stream.max_gap
+    and stream.is_continuous == old stream.is_continuous
     and stream.sensors == old stream.sensors
     and identical(stream.log, old stream.log + [arrival])
 
-  proof is_up_to_date(fuser.feeds, stream)
+  proof is_up_to_date(fuser, stream)
   stream.take_in(arrival)
   revisions = fuser.receive(arrival.sensor, arrival.sample)
   proof samples_after_arrival(old fuser.feeds, fuser.feeds, old stream.log, arrival)
@@ -134,6 +147,15 @@ fn receive<E>(edit fuser: Fuser, edit stream: Stream, arrival: Arrival, handle: 
   proof poses_after_revisions(
     old fuser.feeds,
     fuser.feeds,
+    arrival.sensor,
+    stream.frames,
+    stream.revisions,
+    revisions,
+  )
+  proof signs_after_revisions(
+    old fuser.curves,
+    fuser.curves,
+    fuser.is_continuous,
     arrival.sensor,
     stream.frames,
     stream.revisions,
@@ -153,14 +175,26 @@ fn receive<E>(edit fuser: Fuser, edit stream: Stream, arrival: Arrival, handle: 
     proof agree_on_a_pose(fuser.feeds, stream.log, arrival.sensor, revision.time, revision.pose)
     prove revision.sensor == arrival.sensor
     prove stream.frames[revision.tick - fuser.first_tick].time == revision.time
-    proof is_a_change(
-      old fuser.feeds,
-      stream.frames,
-      old stream.revisions,
-      revisions[..position],
-      revision.tick - fuser.first_tick,
-      revision,
-    )
+    proof revision_is_signed(fuser, stream.frames, old stream.revisions, revisions, position)
+    spec done = revisions[..position]
+    spec index = revision.tick - fuser.first_tick
+    prove every each in done { each.tick < revision.tick }
+    prove latest_pose(stream.frames[index], revision.sensor, old stream.revisions + done)
+        != revision.pose by {
+      if fuser.is_continuous {
+        changes_the_curve(
+          old fuser.curves,
+          stream.frames,
+          old stream.revisions,
+          done,
+          index,
+          revision,
+        )
+      } else {
+        is_a_change(old fuser.feeds, stream.frames, old stream.revisions, done, index, revision)
+      }
+    }
+
     proof uncertain_tick_was_reopened(
       old fuser.feeds,
       old stream,
@@ -169,4 +203,10 @@ fn receive<E>(edit fuser: Fuser, edit stream: Stream, arrival: Arrival, handle: 
     )
     stream.revise(revision, handle)
   }
+
+  prove stream.revisions == old stream.revisions + revisions
+  prove has_same_poses(fuser.feeds, stream.frames, stream.revisions)
+  prove has_same_signs(fuser.is_continuous, fuser.curves, stream.frames, stream.revisions)
+  prove has_same_revisions(fuser, stream.revisions)
+  prove has_stamps_in_order(fuser, stream)
 }

@@ -10,14 +10,15 @@ import ./track { MaxGap, Sample, is_bridged, is_interpolated }
 pub type Stream {
   pub readonly rate: Rate,
   pub readonly max_gap: MaxGap?,
+  pub readonly is_continuous: Bool,
   pub readonly sensors: ProofOnly<List<Sensor>>,
   pub readonly log: ProofOnly<List<Arrival>> = proof_only([]),
   pub readonly frames: ProofOnly<List<Frame>> = proof_only([]),
   pub readonly revisions: ProofOnly<List<Revision>> = proof_only([]),
 }
 
-pub fn Stream.new(rate: Rate, max_gap: MaxGap?, sensors: [Sensor]) -> Stream {
-  Stream { rate, max_gap, sensors: proof_only(sensors) }
+pub fn Stream.new(rate: Rate, max_gap: MaxGap?, is_continuous: Bool, sensors: [Sensor]) -> Stream {
+  Stream { rate, max_gap, is_continuous, sensors: proof_only(sensors) }
 }
 
 pub fn Stream.take_in(edit self, arrival: Arrival) {
@@ -57,6 +58,10 @@ pub fn Stream.emit<E>(edit self, take frame: Frame, handle: fn(Event) fails E) {
     is_row_in(@log, @max_gap, sensor, frame.time, pose)
   }
 
+  proved require every sensor, pose in frame.poses {
+    is_signed_in(@frames, @revisions, @is_continuous, sensor, frame.tick, pose)
+  }
+
   // With no longest gap, no row is empty.
   proved require @max_gap is not none or every pose in frame.poses { pose is not none }
 
@@ -74,6 +79,9 @@ pub fn Stream.revise<E>(edit self, revision: Revision, handle: fn(Event) fails E
 
   proved require revision.number == count_for(revision.tick, @revisions) + 1
   proved require is_row_in(@log, @max_gap, revision.sensor, revision.time, revision.pose)
+  proved require is_signed_in(
+    @frames, @revisions, @is_continuous, revision.sensor, revision.tick, revision.pose,
+  )
 
   // It comes from the sample that has just arrived. Either that's late, or it's on the later side
   // of a tick that has had a late sample on its earlier side since it was emitted.
@@ -177,11 +185,13 @@ pub spec fn is_reopened(log: [Arrival], sensors: [Sensor], frame: Frame, sensor:
   }
 }
 
-// True if the last row of every tick and sensor is what the log so far gives.
+// True if the last row of every tick and sensor is what the log so far gives, with the right sign.
 pub spec fn Stream.is_up_to_date(self) -> Bool {
   every frame in @frames {
     every sensor in 0..@sensors.size {
-      is_row_in(@log, @max_gap, sensor, frame.time, latest_pose(frame, sensor, @revisions))
+      row = latest_pose(frame, sensor, @revisions)
+      is_row_in(@log, @max_gap, sensor, frame.time, row)
+        and is_signed_in(@frames, @revisions, @is_continuous, sensor, frame.tick, row)
     }
   }
 }
@@ -197,8 +207,31 @@ pub spec fn latest_pose(frame: Frame, sensor: Int, revisions: [Revision]) -> Pos
   latest_pose(frame, sensor, revisions[..revisions.size - 1])
 }
 
-// True if `row` is interpolated between the sensor's nearest samples on either side of `time`,
-// which are no more than the longest gap apart. It's empty only if there are no such samples.
+// Returns the sensor's last row for the latest tick before `tick` at which that isn't empty.
+pub spec fn pose_before(frames: [Frame], revisions: [Revision], sensor: Int, tick: Int) -> Pose? {
+  last = frames.last() else return none
+  if last.tick < tick and latest_pose(last, sensor, revisions) is some(pose) { return pose }
+  pose_before(frames[..frames.size - 1], revisions, sensor, tick)
+}
+
+// True if `row` is empty, or has the right sign to come after these frames and revisions. Unless
+// the signs are continuous, each pose is signed as if it were the first.
+pub spec fn is_signed_in(
+  frames: [Frame],
+  revisions: [Revision],
+  is_continuous: Bool,
+  sensor: Int,
+  tick: Int,
+  row: Pose?,
+) -> Bool {
+  opaque
+  pose = row else return true
+  pose.follows(if is_continuous { pose_before(frames, revisions, sensor, tick) } else { none })
+}
+
+// True if `row`, whatever its sign, is interpolated between the sensor's nearest samples on either
+// side of `time`, which are no more than the longest gap apart. It's empty only if there are no
+// such samples.
 pub spec fn is_row_in(
   log: [Arrival],
   max_gap: MaxGap?,
@@ -214,7 +247,7 @@ pub spec fn is_row_in(
       and not has_sample(log, sensor, before.time + 1, time)
       and not has_sample(log, sensor, time, after.time - 1)
       and is_bridged(max_gap, before.time, after.time)
-      and is_interpolated(pose, before, after, time)
+      and is_interpolated(pose.standard(), before, after, time)
   }
 }
 

@@ -159,6 +159,7 @@ pub spec fn Track.has_pose(self, time: Int) -> Bool {
 
 pub fn Track.pose_at(self, time: Int) -> Pose? {
   claim (result is not none) == @has_pose(time)
+  claim result?.standard() == result
   claim if result is some(pose) {
     any before: Sample, after: Sample {
       @are_neighbours(before, after, time)
@@ -173,6 +174,15 @@ pub fn Track.pose_at(self, time: Int) -> Pose? {
   interpolate(before, after, time)
 }
 
+// True if `row` is the pose at `time`, with either sign, or is empty where there's none.
+pub spec fn Track.gives(self, time: Int, row: Pose?) -> Bool {
+  if row is some(pose) { @pose_at(time) == pose.standard() } else { not @has_pose(time) }
+}
+
+pub spec fn Track.is_unchanged_at(self, earlier: Track, time: Int) -> Bool {
+  @pose_at(time) == earlier.pose_at(time) and @has_pose(time) == earlier.has_pose(time)
+}
+
 pub spec fn is_interpolated(pose: Pose, before: Sample, after: Sample, time: Int) -> Bool {
   before.time <= time <= after.time
     and interpolate(before, after, time) returns _
@@ -181,6 +191,7 @@ pub spec fn is_interpolated(pose: Pose, before: Sample, after: Sample, time: Int
 
 fn interpolate(before: Sample, after: Sample, time: Int) -> Pose {
   require before.time <= time <= after.time
+  claim result.standard() == result
   claim if time == before.time { result == before.orientation.pose() }
   claim if time > before.time {
     fraction = fraction_of(time - before.time, after.time - before.time)

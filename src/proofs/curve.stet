@@ -87,3 +87,15 @@ proof fn rest_still_follow(earlier: Poses, later: Poses, kept: Int) {
     if tick > kept { same_poses_before(later, earlier, kept + 1, tick) }
   }
 }
+
+pub proof fn has_none_before(curve: Curve, first: Int) {
+  require every tick: Int { tick >= first or curve.at(tick) is none }
+  claim curve.before(first) is none
+
+  if first > Int.min_value() { empty_ticks_are_skipped(curve.poses, Int.min_value(), first) }
+}
+
+pub proof fn never_jumps(curve: Curve, tick: Int) {
+  require Int.min_value() <= tick <= Int.max_value()
+  claim if curve.at(tick) is some(pose) { pose.follows(curve.before(tick)) }
+}

@@ -9,6 +9,7 @@ spec fn is_in_step(fuser: Fuser, stream: Stream) -> Bool {
     and has_same_samples(fuser.feeds, stream.log)
     and has_same_revisions(fuser, stream.revisions)
     and has_same_poses(fuser.feeds, stream.frames, stream.revisions)
+    and has_same_signs(fuser.is_continuous, fuser.curves, stream.frames, stream.revisions)
     and is_certain_unless_reopened(
       fuser.feeds, stream.log, stream.sensors, stream.frames, fuser.clock,
     )
@@ -32,6 +33,7 @@ spec fn is_certain_unless_reopened(
 spec fn has_same_setup(fuser: Fuser, stream: Stream) -> Bool {
   fuser.rate == stream.rate
     and fuser.max_gap == stream.max_gap
+    and fuser.is_continuous == stream.is_continuous
     and fuser.feeds.size == stream.sensors.size
     and every sensor in 0..fuser.feeds.size {
       fuser.feeds[sensor].lateness == stream.sensors[sensor].lateness
@@ -78,13 +80,9 @@ spec fn has_same_poses(feeds: [Feed], frames: [Frame], revisions: [Revision]) ->
   opaque
   every frame in frames {
     every sensor, feed in feeds {
-      is_row_of(feed.track, frame.time, latest_pose(frame, sensor, revisions))
+      feed.track.gives(frame.time, latest_pose(frame, sensor, revisions))
     }
   }
-}
-
-spec fn is_row_of(track: Track, time: Int, row: Pose?) -> Bool {
-  if row is some(pose) { track.pose_at(time) == pose } else { not track.has_pose(time) }
 }
 
 proof fn stamps_never_go_back(fuser: Fuser, stream: Stream, next: Frame) {
@@ -137,26 +135,25 @@ proof fn track_has_every_sample(feeds: [Feed], log: [Arrival], sensor: Int) {
 
 proof fn agree_on_a_pose(feeds: [Feed], log: [Arrival], sensor: Int, time: Int, pose: Pose?) {
   require has_same_samples(feeds, log), 0 <= sensor < feeds.size
-  require is_row_of(feeds[sensor].track, time, pose)
+  require feeds[sensor].track.gives(time, pose)
   claim is_row_in(log, feeds[sensor].track.max_gap, sensor, time, pose)
 
   track_has_every_sample(feeds, log, sensor)
 }
 
-proof fn is_up_to_date(feeds: [Feed], stream: Stream) {
-  require feeds.size == stream.sensors.size, has_same_samples(feeds, stream.log)
-  require has_same_poses(feeds, stream.frames, stream.revisions)
-  require every feed in feeds { feed.track.max_gap == stream.max_gap }
+proof fn is_up_to_date(fuser: Fuser, stream: Stream) {
+  require is_in_step(fuser, stream)
   claim stream.is_up_to_date()
 
+  last_rows_are_signed(fuser, stream.frames, stream.revisions)
   prove every frame in stream.frames {
-    every sensor in 0..feeds.size {
+    every sensor in 0..fuser.feeds.size {
       pose = latest_pose(frame, sensor, stream.revisions)
       is_row_in(stream.log, stream.max_gap, sensor, frame.time, pose)
     }
   } by {
     agree_on_a_pose(
-      feeds,
+      fuser.feeds,
       stream.log,
       sensor,
       frame.time,
@@ -168,7 +165,7 @@ proof fn is_up_to_date(feeds: [Feed], stream: Stream) {
 proof fn poses_after_tick(feeds: [Feed], frames: [Frame], revisions: [Revision], next: Frame) {
   require has_same_poses(feeds, frames, revisions), count_for(next.tick, revisions) == 0
   require next.poses.size == feeds.size
-  require every sensor, feed in feeds { is_row_of(feed.track, next.time, next.poses[sensor]) }
+  require every sensor, feed in feeds { feed.track.gives(next.time, next.poses[sensor]) }
   claim has_same_poses(feeds, frames + [next], revisions)
 
   prove every sensor in 0..feeds.size { latest_pose(next, sensor, revisions) == next.poses[sensor] }
@@ -208,21 +205,20 @@ proof fn poses_after_revisions(
   require every revision in batch { revision.sensor == sensor }
   require every frame in frames {
     every revision in batch {
-      revision.tick != frame.tick or later[sensor].track.pose_at(frame.time) == revision.pose
+      revision.tick != frame.tick or later[sensor].track.gives(frame.time, revision.pose)
     }
   }
 
   require every frame in frames {
     batch.any(revision => revision.tick == frame.tick)
-      or (later[sensor].track.pose_at(frame.time) == earlier[sensor].track.pose_at(frame.time)
-        and later[sensor].track.has_pose(frame.time) == earlier[sensor].track.has_pose(frame.time))
+      or later[sensor].track.is_unchanged_at(earlier[sensor].track, frame.time)
   }
 
   claim has_same_poses(later, frames, past + batch)
 
   prove every frame in frames {
     every other, feed in later {
-      is_row_of(feed.track, frame.time, latest_pose(frame, other, past + batch))
+      feed.track.gives(frame.time, latest_pose(frame, other, past + batch))
     }
   } by {
     if other == sensor and batch.any(revision => revision.tick == frame.tick) {
@@ -259,7 +255,7 @@ proof fn is_a_change(
     revision.sensor < feeds.size
   require every each in done { each.tick != frames[position].tick }
   require frames[position].time == revision.time
-  require feeds[revision.sensor].track.pose_at(revision.time) != revision.pose
+  require not feeds[revision.sensor].track.gives(revision.time, revision.pose)
   claim latest_pose(frames[position], revision.sensor, past + done) != revision.pose
 }
 
