@@ -278,3 +278,35 @@ pub spec fn is_current(log: [Arrival], sensor: Int, sample: Sample) -> Bool {
 
   is_current(log[..log.size - 1], sensor, sample)
 }
+
+// What the rule for signs is for: a pose never points away from the last row of the tick before.
+pub proof fn signed_poses_never_jump(
+  frames: [Frame],
+  revisions: [Revision],
+  sensor: Int,
+  tick: Int,
+  pose: Pose,
+) {
+  require every position in 1..frames.size {
+    frames[position].tick == frames[position - 1].tick + 1
+  }
+
+  require is_signed_in(frames, revisions, true, sensor, tick, pose)
+  claim every frame in frames {
+    if frame.tick == tick - 1
+        and latest_pose(frame, sensor, revisions) is some(Pose { w, x, y, z }) {
+      pose.w.units * w.units
+          + pose.x.units * x.units
+          + pose.y.units * y.units
+          + pose.z.units * z.units
+        >= 0
+    }
+  }
+
+  if frames.last() is some(last) {
+    prove every position, frame in frames { frame.tick == frames[0].tick + position }
+    if last.tick >= tick {
+      signed_poses_never_jump(frames[..frames.size - 1], revisions, sensor, tick, pose)
+    }
+  }
+}
