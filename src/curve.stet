@@ -115,12 +115,8 @@ fn last_before(poses: Poses, tick: Int) -> Pose? {
   claim result == pose_before(poses, tick)
 
   var earlier = poses.iter().less_than(tick).descending()
-  entry = earlier.next() else {
-    proof empty_ticks_are_skipped(poses, Int.min_value(), tick)
-    return none
-  }
+  entry = earlier.next() else return none
 
-  prove poses.has(entry.key)
   proof empty_ticks_are_skipped(poses, entry.key + 1, tick)
   entry.value
 }
@@ -137,6 +133,5 @@ fn first_from(poses: Poses, tick: Int) -> Point? {
 
   var later = poses.iter().at_least(tick)
   entry = try later.next()
-  prove poses.has(entry.key)
   Point { tick: entry.key, pose: entry.value }
 }

@@ -344,10 +344,6 @@ fn add_to_track(edit track: Track, rate: Rate, sample: Sample, from: Int, to: In
 
   earlier_poses =
     List.filled_by(to - from, offset => track.pose_at(ticks.time_of(rate, from + offset)))
-  prove every tick in from..to {
-    (earlier_poses[tick - from] is not none) == track.has_pose(tick_time(rate, tick))
-  }
-
   track.add(sample)
 
   var changes = List<Point>()
@@ -385,7 +381,6 @@ fn add_to_curve(
     to - from,
     offset => track.pose_at(ticks.time_of(rate, from + offset)) else never,
   )
-  prove every tick in from..to { track.gives(tick_time(rate, tick), poses[tick - from]) }
 
   curve.revise(from, poses)
 }
@@ -523,11 +518,6 @@ fn append_to_curves(edit curves: [Curve], tick: Int, edit poses: [Pose?]) {
   }
 
   for sensor in 0..poses.size {
-    invariant are_same_but_at(old curves, curves, tick)
-    invariant every other in sensor..poses.size { curves[other].at(tick) is none }
-    invariant every other in 0..sensor { poses[other] == curves[other].at(tick) }
-    invariant every other, pose in poses { pose?.standard() == (old poses)[other]?.standard() }
-
     if poses[sensor] is some(pose) { poses[sensor] = curves[sensor].append(tick, pose) }
   }
 }

@@ -304,7 +304,6 @@ pub proof fn signed_poses_never_jump(
   }
 
   if frames.last() is some(last) {
-    prove every position, frame in frames { frame.tick == frames[0].tick + position }
     if last.tick >= tick {
       signed_poses_never_jump(frames[..frames.size - 1], revisions, sensor, tick, pose)
     }

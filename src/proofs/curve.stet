@@ -64,11 +64,6 @@ proof fn no_jump_after_put(earlier: Poses, later: Poses, from: Int, next: Int, p
   claim has_no_jump_before(later, next + 1) and pose_before(later, next + 1) == pose
 
   empty_ticks_are_skipped(earlier, from, next)
-  prove every tick: Int {
-    if tick <= next { pose_before(later, tick) == pose_before(earlier, tick) }
-  } by {
-    if tick <= next { same_poses_before(later, earlier, Int.min_value(), tick) }
-  }
 }
 
 // Once a pose keeps its sign, so do all that come after it.
@@ -91,8 +86,6 @@ proof fn rest_still_follow(earlier: Poses, later: Poses, kept: Int) {
 pub proof fn has_none_before(curve: Curve, first: Int) {
   require every tick: Int { tick >= first or curve.at(tick) is none }
   claim curve.before(first) is none
-
-  if first > Int.min_value() { empty_ticks_are_skipped(curve.poses, Int.min_value(), first) }
 }
 
 pub proof fn never_jumps(curve: Curve, tick: Int) {

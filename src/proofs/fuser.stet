@@ -73,7 +73,7 @@ spec fn is_reach_of(fuser: Fuser, sensor: Size, newcomer: Time, from: Int, to: I
     }
 }
 
-// That goes for the ticks after its reach too, whose signs it may flip.
+// This covers the ticks after the sample's reach too, since it may flip their signs.
 proof fn on_time_samples_reach_only_what_is_uncertain(
   fuser: Fuser,
   sensor: Size,
@@ -89,18 +89,14 @@ proof fn on_time_samples_reach_only_what_is_uncertain(
     }
   }
 
-  if from < to and not is_late(newcomer, fuser.feeds[sensor].lateness, fuser.clock) {
+  // The first tick in its reach is uncertain, and a later tick can't be certain any sooner.
+  if from < to {
     only_late_samples_reach_what_is_certain(
       fuser.feeds[sensor],
       tick_time(fuser.rate, from),
       newcomer,
       fuser.clock,
     )
-    prove every tick in from + 1..fuser.next_tick {
-      tick_time(fuser.rate, from) < tick_time(fuser.rate, tick)
-    } by {
-      ticks.times_never_repeat(fuser.rate, from, tick)
-    }
   }
 }
 
@@ -195,14 +191,6 @@ proof fn curves_after_tick(fuser: Fuser, curves: [Curve], tick: Int, poses: [Pos
 pub proof fn curve_starts_with_the_stream(fuser: Fuser, sensor: Int) {
   require fuser.is_continuous, 0 <= sensor < fuser.curves.size
   claim fuser.curves[sensor].before(fuser.first_tick) is none
-
-  prove is_curve_of(
-    fuser.curves[sensor],
-    fuser.feeds[sensor].track,
-    fuser.rate,
-    fuser.first_tick,
-    fuser.next_tick,
-  )
 
   has_none_before(fuser.curves[sensor], fuser.first_tick)
 }

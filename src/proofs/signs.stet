@@ -67,6 +67,7 @@ proof fn row_is_signed(
   claim is_signed_in(frames, revisions, fuser.is_continuous, sensor, tick, row)
 
   if fuser.is_continuous {
+    // The stream and the curve have the same pose before this tick, and the curve's follows it.
     curve_starts_with_the_stream(fuser, sensor)
     agree_on_pose_before(fuser.curves[sensor], fuser.first_tick, frames, revisions, sensor, tick)
     never_jumps(fuser.curves[sensor], tick)
@@ -122,7 +123,6 @@ proof fn signs_after_tick(
     row_is_signed(fuser, frames, revisions, sensor, next.tick, pose)
   }
 
-  prove has_same_signs(fuser.is_continuous, fuser.curves, frames, revisions)
   prove every sensor, pose in next.poses { latest_pose(next, sensor, revisions) == pose }
 }
 
@@ -195,7 +195,6 @@ proof fn revision_is_signed(
   )
 
   spec done = past + batch[..position]
-  prove done + batch[position..] == past + batch
   prove every frame in frames {
     frame.tick >= next.tick
       or latest_pose(frame, next.sensor, done) == latest_pose(frame, next.sensor, past + batch)
@@ -223,6 +222,4 @@ proof fn changes_the_curve(
   require frames[position].tick == revision.tick, every each in done { each.tick != revision.tick }
   require curves[revision.sensor].at(revision.tick) != revision.pose
   claim latest_pose(frames[position], revision.sensor, past + done) != revision.pose
-
-  others_leave_it_alone(frames[position], revision.sensor, past, done)
 }
