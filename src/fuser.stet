@@ -558,7 +558,12 @@ fn Fuser.earliest_tick(self) -> Int? {
 
   if @max_gap is not none { return ticks.first_from(@rate, (try @covered).first) }
   var start = -ticks.max_time
-  for feed in @feeds {
+  for position, feed in @feeds {
+    // `start` is the latest of the first samples so far.
+    invariant every done in @feeds[..position] { done.track.has_by(start) }
+    invariant position == 0 or any done in @feeds[..position] { not done.track.has_by(start - 1) }
+    invariant position > 0 or start == -ticks.max_time
+
     first = try feed.track.at_or_after(-ticks.max_time)
     start = max(start, first.time)
   }
