@@ -67,10 +67,10 @@ proof fn row_is_signed(
   claim is_signed_in(frames, revisions, fuser.is_continuous, sensor, tick, row)
 
   if fuser.is_continuous {
-    // The stream and the curve have the same pose before this tick, and the curve's follows it.
+    // The stream and the curve have the same pose before this tick.
     curve_starts_with_the_stream(fuser, sensor)
     agree_on_pose_before(fuser.curves[sensor], fuser.first_tick, frames, revisions, sensor, tick)
-    never_jumps(fuser.curves[sensor], tick)
+    never_jumps(fuser.curves[sensor], tick)  // The curve's pose follows that one.
   }
 }
 
