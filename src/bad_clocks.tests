@@ -1,0 +1,61 @@
+// Runs the real main on the owner's logs from clocks that restart, wrap or haven't been set.
+import server/scenarios { CommandResult, read_file, run_command }
+import ./helpers { expect_stream }
+import ./main
+
+// Runs the command on these rows of a log, and checks that it writes nothing.
+fn expect_bad_log(options: Str, log: Str, message: Str) {
+  input = "arrival_us,sensor,event_us,w,x,y,z\n{log}\n"
+  for outputs in ["", " --out poses --timeline t.svg"] {
+    expect run_command("- {options}{outputs}", input)
+      == CommandResult { exit_code: 1, stderr: "posefuse: {message}\n" }
+  }
+
+  expect read_file("poses") is none and read_file("t.svg") is none
+}
+
+test "a clock that wraps refuses the log, at the first row with both times wrapped" with scenarios {
+  log = """
+    4294955000,hip,4294940000,1,0,0,0
+    4294965000,hip,4294950000,0.8,0,0,0.6
+    7704,hip,4294960000,0.6,0,0,0.8
+    17704,hip,2704,1,0,0,0
+    27704,hip,12704,0.8,0,0,0.6
+    """
+  scenarios.run(
+    main.main,
+    autostart: false,
+    () => expect_bad_log(
+      "--rate 100 -l hip=20ms --max-gap 2h",
+      log,
+      "the clock seems to have restarted, since both of hip's times go back by more than a second, on line 5",
+    ),
+  )
+}
+
+test "rows may go back by a second, or in one time alone, or for another sensor" with scenarios {
+  log = """
+    1000,hip,0,1,0,0,0
+    2001000,hip,2000000,0.6,0,0,0.8
+    1001000,hip,900000,0.8,0,0,0.6
+    3001000,hip,3000000,1,0,0,0
+    2000,knee,0,1,0,0,0
+    5000000,knee,1000000,0.6,0.8,0,0
+    2002000,knee,2000000,1,0,0,0
+    3002000,knee,3000000,0.6,0.8,0,0
+    """
+  stream = """
+    5000,0,0,0,hip,1.000000000,0.000000000,0.000000000,0.000000000
+    5000,0,0,0,knee,1.000000000,0.000000000,0.000000000,0.000000000
+    2005000,1,1000000,0,hip,0.784255808,0.000000000,0.000000000,0.620437609
+    2005000,1,1000000,0,knee,1.000000000,0.000000000,0.000000000,0.000000000
+    2005000,2,2000000,0,hip,0.600000000,0.000000000,0.000000000,0.800000000
+    2005000,2,2000000,0,knee,1.000000000,0.000000000,0.000000000,0.000000000
+    3005000,3,3000000,0,hip,1.000000000,0.000000000,0.000000000,0.000000000
+    3005000,3,3000000,0,knee,0.600000000,0.800000000,0.000000000,0.000000000
+    5000000,1,1000000,1,knee,0.600000000,0.800000000,0.000000000,0.000000000
+    """
+  scenarios.run(main.main, autostart: false, () => {
+    _ = expect_stream("--rate 1 -l hip=5ms -l knee=5ms", log, stream)
+  })
+}
