@@ -25,6 +25,7 @@
 - If a sensor sends two samples with one event time, the one that arrives later is taken as a correction, and replaces the other.
 - Each sample of a backlog produces its own revisions. If a sensor sends what it missed oldest first, each sample revises the rest of the gap, so the work grows with the square of the gap: 30 seconds at 100 Hz, with ticks at 60 Hz, give 2.7 million revisions. That doesn't happen across a gap that's longer than `--max-gap`, though with `--continuous` a sample can still flip the poses after the gap.
 - With `--max-gap`, a log is bad if two neighbouring event times, of any sensors, are more than an hour apart and also more than that gap. The message gives the earliest such pair.
+- A sensor's highest arrival time and highest event time, which a row is held against to find a restart, may be on different lines.
 - The clock runs on after the log ends, so the last ticks are emitted when their promises run out.
 - Every sensor in the log needs a `--lateness`, so its name can't be empty or have an `=`. A sensor that has a lateness and no samples gives a stream with no ticks, and the exit code is still 0. With `--max-gap`, it's missing at every tick instead.
 - A log needs its header, with each of the seven columns once, even if it has no rows. So an empty file is a bad log.

@@ -13,6 +13,7 @@ pub type Problem =
   | repeated_column(Text)
   | unknown_sensor(line: Int, name: Text)
   | not_a_rotation(line: Int)
+  | clock_restarted(line: Int, name: Text)
   | wild_times(earlier: Int, later: Int)
 
 pub Problem is Shown {
@@ -22,9 +23,23 @@ pub Problem is Shown {
       :repeated_column(name) => "the log has more than one column named {name}"
       :unknown_sensor(line, name) => "the sensor {name} has no --lateness, on line {line}"
       :not_a_rotation(line) => "a quaternion can't be zero, infinite or NaN, on line {line}"
+      :clock_restarted(line, name) => "the clock seems to have restarted, since both of {name}'s times go back by more than a second, on line {line}"
       :wild_times(earlier, later) => "the event times {earlier} and {later} are more than an hour and more than --max-gap apart, with none between them"
     }
   }
+}
+
+// The highest times on one sensor's lines so far.
+type Highest { arrival: Time = -ticks.max_time, event: Time = -ticks.max_time }
+
+// A late sample takes only the event time back, and a log in event order only the arrival time.
+fn Highest.shows_restart(self, row: Row) -> Bool {
+  @arrival - row.arrival_us > 1s.micros() and @event - row.event_us > 1s.micros()
+}
+
+fn Highest.add(edit self, row: Row) {
+  @arrival = max(@arrival, row.arrival_us)
+  @event = max(@event, row.event_us)
 }
 
 // Returns the arrivals in order of arrival time. Those that tie stay in the order of their lines.
@@ -44,7 +59,7 @@ pub fn read(text: Str, sensors: [Sensor]) -> List<Arrival> {
     max_row_bytes: Size.largest(),
   })
 
-  var arrivals = List<Arrival>()
+  var arrivals = List<Arrival>(), highest = List.filled(sensors.size, Highest {})
   for line in text.lines() {
     invariant every arrival in arrivals { arrival.sensor < sensors.size }
 
@@ -59,6 +74,10 @@ pub fn read(text: Str, sensors: [Sensor]) -> List<Arrival> {
     sensor = positions.get(row.sensor) else fail Problem.unknown_sensor(reader.line, row.sensor)
     orientation =
       Orientation.of(row.w, row.x, row.y, row.z) else fail Problem.not_a_rotation(reader.line)
+
+    // Once the rows are sorted, a restart can't be seen.
+    if highest[sensor].shows_restart(row) { fail Problem.clock_restarted(reader.line, row.sensor) }
+    highest[sensor].add(row)
     arrivals.push(Arrival {
       at: row.arrival_us,
       sensor,

@@ -307,10 +307,26 @@ fn Rig.expect_marks(self, svg: Str, rows: [Row]) {
   expect svg.contains(">Missing: ") == not expected.is_empty()
 }
 
+fn Rig.seems_restarted(self, position: Size) -> Bool {
+  line = @lines[position]
+  earlier = @lines[..position].filter(other => other.sensor == line.sensor)
+  earlier.any(other => other.arrival > line.arrival + 1s.micros())
+    and earlier.any(other => other.event > line.event + 1s.micros())
+}
+
 // Returns the number of revisions.
 fn Rig.expect_same_as_model(self) -> Int {
-  rows = @modelled_rows()
   result = run_command("- {@options()} --timeline t.svg", input: @log())
+
+  // At the slow rates, lines in no order look like a restart, until they're sorted by arrival.
+  for position in 0..@lines.size {
+    if not @seems_restarted(position) { continue }
+    expect result.exit_code == 1 and result.stdout == ""
+    expect result.stderr.ends_with(", on line {position + 2}\n")
+    return Rig { ..self, lines: @lines.sorted_by(line => line.arrival) }.expect_same_as_model()
+  }
+
+  rows = @modelled_rows()
   expect result.exit_code == 0
   printed = result.stdout.lines()
   expect printed.size == 1 + rows.size
