@@ -184,6 +184,23 @@ test "the log is never overwritten" with scenarios {
   })
 }
 
+test "nor is a log that's piped in, which can still be read afterward" with scenarios {
+  with_tool(() => {
+    log = "arrival_us,sensor,event_us,w,x,y,z\n2000,hip,0,1,0,0,0\n22000,hip,20000,0.8,0,0,0.6\n"
+    write_file("log.csv", log)
+    expect run_command("- --rate 100 -l hip=5ms --out log.csv", input: log)
+      == refusal(2, "--out would overwrite a log")
+
+    stream = """
+      5000,0,0,0,hip,1.000000000,0.000000000,0.000000000,0.000000000
+      25000,1,10000,0,hip,0.948683298,0.000000000,0.000000000,0.316227766
+      25000,2,20000,0,hip,0.800000000,0.000000000,0.000000000,0.600000000
+      """
+    result = run_command("log.csv --rate 100 -l hip=5ms")
+    expect result.exit_code == 0 and result.stdout == "{pose_stream.header}{stream}\n"
+  })
+}
+
 test "the timeline never overwrites the stream" with scenarios {
   with_tool(() => {
     expect run_command("log {small_options} --out new --timeline ./new")
