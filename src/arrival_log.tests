@@ -1,5 +1,5 @@
 import random
-import ./helpers { turned }
+import ./helpers { pick, turned, untidy_line }
 
 const header = "arrival_us,sensor,event_us,w,x,y,z\n"
 
@@ -61,24 +61,6 @@ test "a log needs every column, however many rows it has" {
   row = present.map(name => if name == "sensor" { "hip" } else { "1" }).join(",")
   log = "{present.join(",")}\n" + "{row}\n".repeat(each(0, 1, 2))
   expect (complaint(log) == "none") == (present == columns)
-}
-
-fn pick(edit rng: random.Rng, choices: [Str]) -> Text {
-  rng.choice(choices) else panic("there are choices")
-}
-
-// Writes a row with spaces around its cells, quotes around some, and blank lines before it.
-fn untidy_line(edit rng: random.Rng, cells: [Text]) -> Text {
-  var line = pick(edit rng, ["", "", "\n", " \n", "\t \r\n\n"])
-  for position, cell in cells {
-    if position > 0 { line.push(',') }
-    needs_quotes = cell.has(',') or cell.has('\n') or cell.has('"')
-    line.add(pick(edit rng, ["", " ", " \t"]))
-    line.add(if needs_quotes or rng.below(2) == 0 { "\"{cell.replace(`"`, `""`)}\"" } else { cell })
-    line.add(pick(edit rng, ["", " ", "\t"]))
-  }
-
-  line + pick(edit rng, ["\n", "\r\n"])
 }
 
 test "a log gives the same arrivals however it's laid out, and a bad row's line" (seed: u32) {

@@ -1,3 +1,4 @@
+import random
 import server/scenarios { run_command }
 import ./orientation { Orientation, Pose }
 import ./pose_stream
@@ -25,4 +26,22 @@ pub fn expect_stream(options: Str, log: Str, stream: Str) -> Text {
   result = run_command("- {options}", input: "arrival_us,sensor,event_us,w,x,y,z\n{log}\n")
   expect result.exit_code == 0 and result.stdout == "{pose_stream.header}{stream}\n"
   result.stderr
+}
+
+pub fn pick(edit rng: random.Rng, choices: [Str]) -> Text {
+  rng.choice(choices) else panic("there are choices")
+}
+
+// Writes a row with spaces around its cells, quotes around some, and blank lines before it.
+pub fn untidy_line(edit rng: random.Rng, cells: [Text]) -> Text {
+  var line = pick(edit rng, ["", "", "\n", " \n", "\t \r\n\n"])
+  for position, cell in cells {
+    if position > 0 { line.push(',') }
+    needs_quotes = cell.has(',') or cell.has('\n') or cell.has('"')
+    line.add(pick(edit rng, ["", " ", " \t"]))
+    line.add(if needs_quotes or rng.below(2) == 0 { "\"{cell.replace(`"`, `""`)}\"" } else { cell })
+    line.add(pick(edit rng, ["", " ", "\t"]))
+  }
+
+  line + pick(edit rng, ["\n", "\r\n"])
 }

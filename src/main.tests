@@ -1,6 +1,7 @@
 // These tests run the real main on a simulated machine.
-import server/scenarios { CommandResult, read_file, run_command, write_file }
-import ./helpers { tooltips }
+import random
+import server/scenarios { CommandResult, read_file, read_file_bytes, run_command, write_file }
+import ./helpers { pick, tooltips, untidy_line }
 
 const small_log: Str = embed "../examples/small.csv"
 const small_options = "--rate 100 --lateness hip=5ms --lateness knee=15ms"
@@ -198,6 +199,60 @@ test "nor is a log that's piped in, which can still be read afterward" with scen
       """
     result = run_command("log.csv --rate 100 -l hip=5ms")
     expect result.exit_code == 0 and result.stdout == "{pose_stream.header}{stream}\n"
+  })
+}
+
+const columns: List<Text> = ["arrival_us", "sensor", "event_us", "w", "x", "y", "z"]
+
+// Has these columns among others, in any order and any layout that a log may have.
+fn untidy_header(edit rng: random.Rng, names: [Text]) -> Text {
+  others = List.filled_by(rng.below(4), _ => pick(edit rng, ["", "a,\n\nb", "n".repeat(70_000)]))
+  var headings = names + others
+  rng.shuffle(edit headings)
+  pick(edit rng, ["", "\u{feff}"]) + untidy_line(edit rng, headings)
+}
+
+// The other output goes to the file "new".
+fn run_with_output(option: Str, name: Str) -> CommandResult {
+  other = if option == "--out" { "--timeline" } else { "--out" }
+  log = each("log", "-")
+  run_command("{log} {small_options} {option} {name} {other} new", input: small_log)
+}
+
+test "no log is replaced, whichever is read and whatever follows its header" (seed: u32)
+    with scenarios {
+  var rng = random.new(seed)
+  header = untidy_header(edit rng, columns + List.filled(rng.below(2), "w"))
+  take_one = match rng.below(3) {
+    0 => concat([header.trim_end()])
+    1 => concat([header, "1,2,3,4,5,6,7\n"])
+    else => concat([header, "\"", [u8(0xff)]])
+  }
+
+  with_tool(() => {
+    option = each("--out", "--timeline")
+    write_file("take1", take_one)
+    expect run_with_output(option, "take1") == refusal(2, "{option} would overwrite a log")
+    expect read_file_bytes("take1") == take_one and read_file("new") is none
+  })
+}
+
+test "any other file is replaced" (seed: u32) with scenarios {
+  var rng = random.new(seed)
+  lacking = rng.below(columns.size)
+  other = match rng.below(5) {
+    0 => concat([untidy_header(edit rng, columns[..lacking] + columns[lacking + 1..])])
+    1 => concat([pick(edit rng, ["notes\n", "\"", "\"a\"b\n"]), small_log])
+    2 => concat([pick(edit rng, ["", " \n\n", "{pose_stream.header}0,0,0,0,toe,,,,\n"])])
+    else => List.filled_by(rng.below(300), _ => u8(rng.below(256)))
+  }
+
+  with_tool(() => {
+    option = each("--out", "--timeline")
+    write_file("other", other)
+    expect run_with_output(option, "other") == CommandResult { stderr: small_summary }
+    expect read_file(if option == "--out" { "other" } else { "new" }) == small_stream
+    expect read_file_bytes("other") != other
   })
 }
 

@@ -1,5 +1,5 @@
 #!/bin/sh
-# Checks that no output is written over the log or the other output, however each is named. A
+# Checks that no output is written over a log or the other output, however each is named. A
 # simulated machine can't redirect the standard streams to files, so this runs the built program.
 set -eu
 
@@ -35,6 +35,11 @@ for name in shared ./shared soft hard; do
     done
   done
 
+  # A log is refused too if it isn't the one that's read.
+  for output in '--out @' '--out /dev/stdout >> @' '--out /dev/fd/3 3>> @' $timelines; do
+    check 2 "original $(with "$output" $name)"
+  done
+
   for stream in $streams; do
     check 2 "original $(with "$stream" shared) $(with "$timelines" $name)"
   done
@@ -49,5 +54,25 @@ done
 
 # So is a device that has two uses, since nothing is kept there.
 check 0 "shared --timeline /dev/null > /dev/null"
+
+# So are standard streams and descriptors that lead to other files.
+check 0 "shared --out /dev/stdout > poses"
+check 0 "shared --out /dev/stderr"
+check 0 "shared --out /dev/fd/3 3> poses"
+
+# Nothing is read from a named pipe, to see whether it's a log.
+mkfifo pipe
+timeout 20 cat pipe > piped &
+check 0 "shared --out pipe"
+wait
+cmp poses piped
+
+# A piped log may not be in its file until the pipe ends.
+for output in --out --timeline; do
+  rm -f recorded
+  code=0
+  (sleep 1; tee recorded < original) | posefuse - $output recorded > printed || code=$?
+  [ $code = 2 ] && [ ! -s printed ] && cmp original recorded || { echo "$output took a recording"; exit 1; }
+done
 
 [ $failures = 0 ]
