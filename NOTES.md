@@ -16,6 +16,7 @@
 10. With `--continuous`, every pose is the same rotation as without it, and every tick comes out at the same moment.
 11. When I get a pose with `--continuous`, it never has a negative dot product with the one that I then have for that sensor's tick before.
 12. With `--continuous`, each sensor's last rows, read in tick order, make curves with no jump.
+13. `--out` and `--timeline` never replace a readable log.
 
 ## Other rules
 - A sample that arrives exactly at its event time plus the lateness is on time. So is one that arrives before its event time.
@@ -43,4 +44,5 @@
 - The timeline covers only the time of the emitted ticks. A sample outside that isn't drawn, even if it was late and revised them.
 - Past 400 ticks, a bar of the timeline stands for several, and shows the slowest.
 - The log, the stream and the timeline can't share a file, whether it's named or redirected with `<` or `>>`. That exits with 2. If `--out` and `--timeline` name the same new file, the stream is saved first, and only the timeline is refused.
+- An output is taken for a log if its header has the seven columns, in any layout that a log may have, even if one is there twice or the rest of the file is bad. A file that I'm not allowed to read is replaced. Any other failure to read it exits with 2.
 - If the reader of a printed stream stops early, as `head` does, the program ends with 141, and saves no timeline.

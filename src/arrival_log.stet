@@ -53,18 +53,12 @@ pub fn read(text: Str, sensors: [Sensor]) -> List<Arrival> {
     positions[sensor.name] = position
   }
 
-  var reader = csv.named_line_reader_with(csv.Options {
-    leniency: csv.Leniency { trim_around_quotes: true },
-    header_rules: csv.HeaderRules { duplicate_names: :first },  // check_header has its own rule.
-    max_row_bytes: Size.largest(),
-  })
-
+  var reader = new_reader()
   var arrivals = List<Arrival>(), highest = List.filled(sensors.size, Highest {})
   for line in text.lines() {
     invariant every arrival in arrivals { arrival.sensor < sensors.size }
 
-    // The reader skips an empty line, and still counts it.
-    match reader.add_line(if line.is_blank() and not reader.is_mid_row() { "" } else { line }) {
+    match add_line(edit reader, line) {
       :row => if arrivals.is_empty() { check_header(reader.names) }
       :need_input => continue
       :invalid(kind) => fail csv.ParseError { line: reader.error_line(), kind }
@@ -91,6 +85,31 @@ pub fn read(text: Str, sensors: [Sensor]) -> List<Arrival> {
   arrivals
 }
 
+// True if the lines begin with a header that has all seven columns, whether or not the rest of the
+// log could be read. It takes no line past the header.
+pub fn begins_with_header<E>(next_line: fn() -> List<u8>? fails E) -> Bool {
+  var reader = new_reader()
+  while reader.names.is_empty() {
+    line = next_line() else return false
+    if add_line(edit reader, line.utf8_lossy()) is :invalid(_) { return false }
+  }
+
+  csv.column_names<Row>().all(name => count_columns(reader.names, name) > 0)
+}
+
+fn new_reader() -> csv.LineReader {
+  csv.named_line_reader_with(csv.Options {
+    leniency: csv.Leniency { trim_around_quotes: true },
+    header_rules: csv.HeaderRules { duplicate_names: :first },  // check_header has its own rule.
+    max_row_bytes: Size.largest(),
+  })
+}
+
+fn add_line(edit reader: csv.LineReader, line: Str) -> csv.LineResult {
+  // The reader skips an empty line, and still counts it.
+  reader.add_line(if line.is_blank() and not reader.is_mid_row() { "" } else { line })
+}
+
 // A tracker may stamp its samples 0 until its clock is set, and the stream would have an empty row
 // for every tick from then until now.
 pub fn check_event_times(arrivals: [Arrival], max_gap: MaxGap) {
@@ -105,10 +124,14 @@ pub fn check_event_times(arrivals: [Arrival], max_gap: MaxGap) {
 // This is what `trim_cells` removes.
 const padding = ascii_set(" \t")
 
+fn count_columns(headings: [Text], name: Str) -> Int {
+  headings.count(heading => heading.trim_chars(padding) == name)
+}
+
 // Other columns may share a name, since they aren't read.
 fn check_header(headings: [Text]) {
   for name in csv.column_names<Row>() {
-    count = headings.count(heading => heading.trim_chars(padding) == name)
+    count = count_columns(headings, name)
     if count == 0 { fail Problem.missing_column(name) }
     if count > 1 { fail Problem.repeated_column(name) }
   }

@@ -13,6 +13,13 @@ import ./ticks { Rate }
 import ./timeline
 import ./track { MaxGap }
 
+// No output is saved until its file has been found not to hold a log.
+claim before io.save_or_print(out, _) {
+  if out is some(path) { holds_log(path) returned false }
+}
+
+claim never uses files except [files.read, io.save_or_print]
+
 // Replays a log of orientation samples, and emits each sensor's pose at fixed event-time ticks.
 // The log is CSV, with the columns arrival_us, sensor, event_us, w, x, y and z.
 data Options {
@@ -83,6 +90,22 @@ fn refuse_same_file(first: io.Stat?, second: io.Stat?, message: Str) {
   if one.is_same_file(other) { fail Stop { failure: :cannot_run, message } }
 }
 
+// A pipe or a device keeps nothing, and isn't opened, since a read could wait or take its input.
+fn holds_log(path: Path) -> Bool {
+  if io.stat(path)?.kind != :file { return false }
+  file = io.open(path) catch io.Error { reason: :denied, .. } { return false }
+  var lines = file.reader()
+  arrival_log.begins_with_header(() => lines.read_line())
+}
+
+fn refuse_log_at(output: cli.File?, option: Str) {
+  file = output else return
+  is_log = holds_log(file.path()) catch e { fail Stop { failure: :cannot_run, message: "{e}" } }
+  if is_log {
+    fail Stop { failure: :cannot_run, message: "{option} would overwrite a log" }
+  }
+}
+
 fn refuse_overwriting(options: Options) {
   (log, stream, picture) = (
     file_at(options.log.file(), "/dev/stdin"),
@@ -96,6 +119,8 @@ fn refuse_overwriting(options: Options) {
   refuse_same_file(log, stream, "{out} would overwrite the log")
   refuse_same_file(log, picture, "--timeline would overwrite the log")
   refuse_same_file(stream, picture, "--timeline would overwrite {out}")
+  refuse_log_at(options.out, "--out")
+  refuse_log_at(options.timeline, "--timeline")
 }
 
 fn run(options: Options) {
@@ -104,6 +129,9 @@ fn run(options: Options) {
 
   // The whole log is checked first, so that a bad row can't leave half a stream behind.
   arrivals = read_log(options.log, sensors, options.max_gap)
+
+  // A log that's piped in as it's recorded may not have been in its file until now.
+  refuse_overwriting(options)
   var summary = Summary.new(has_max_gap: options.max_gap is not none)
   var finality = Finality.new(timeline.max_columns), missing = Missing.new(sensors.size)
   io.save_or_print(options.out?.path(), add => {

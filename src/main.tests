@@ -1,5 +1,7 @@
 // These tests run the real main on a simulated machine.
+import file_details
 import random
+import system { FakeDisk }
 import server/scenarios { CommandResult, read_file, read_file_bytes, run_command, write_file }
 import ./helpers { pick, tooltips, untidy_line }
 
@@ -254,6 +256,22 @@ test "any other file is replaced" (seed: u32) with scenarios {
     expect read_file(if option == "--out" { "other" } else { "new" }) == small_stream
     expect read_file_bytes("other") != other
   })
+}
+
+test "a failing disk never makes a log pass for another file" with scenarios {
+  with_tool(() => {
+    scenarios.main_host().edit_disk(disk => disk.failing_calls = [each(0..40)])
+    expect run_command("- {small_options} --out log", input: small_log).exit_code == 2
+    expect read_file("log") == small_log
+  })
+}
+
+test "a file that may not be read isn't taken for a log"
+    with Fs, Disk, FileInfo, FileControl = FakeDisk.new() {
+  io.save("log", small_log)
+  expect holds_log("log")
+  file_details.chmod("log", 0o200)
+  expect not holds_log("log")
 }
 
 test "the timeline never overwrites the stream" with scenarios {
