@@ -90,12 +90,29 @@ fn refuse_same_file(first: io.Stat?, second: io.Stat?, message: Str) {
   if one.is_same_file(other) { fail Stop { failure: :cannot_run, message } }
 }
 
+const usual_header_bytes = 100_000
+
 // A pipe or a device keeps nothing, and isn't opened, since a read could wait or take its input.
 fn holds_log(path: Path) -> Bool {
   if io.stat(path)?.kind != :file { return false }
   file = io.open(path) catch io.Error { reason: :denied, .. } { return false }
-  var lines = file.reader()
-  arrival_log.begins_with_header(() => lines.read_line())
+  var start = file.reader(max_bytes: usual_header_bytes)
+  has_header = arrival_log.begins_with_header(() => start.read_line())
+  if start.position() < usual_header_bytes { return has_header }
+
+  // A header may be any length, but a huge file with no line breaks needn't be held in memory.
+  var whole = file.reader()
+  file_contains(file, "arrival_us") and arrival_log.begins_with_header(() => whole.read_line())
+}
+
+fn file_contains(file: io.File, word: Str) -> Bool {
+  var reader = file.reader()
+  while reader.fill(word.size) >= word.size {
+    if reader.buffered().contains(word) { return true }
+    reader.skip(reader.buffered().size - word.size + 1)
+  }
+
+  false
 }
 
 fn refuse_log_at(output: cli.File?, option: Str) {

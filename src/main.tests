@@ -274,6 +274,21 @@ test "a file that may not be read isn't taken for a log"
   expect not holds_log("log")
 }
 
+test "a header is found however long it is, and wherever the reads split it"
+    with Fs, Disk, FileInfo, FileControl = FakeDisk.new() {
+  for edge in [4096, 12_288, usual_header_bytes, 126_976, 131_072] {
+    for size in edge - 40..edge + 2 {
+      padding = " ".repeat(size)
+      io.save("log", "{padding}arrival_us,sensor,event_us,w,x,y,z\n{padding}{padding}")
+      io.save("other", "{padding}arrival_us,sensor,event_us,w,x,y,zone\n")
+      expect holds_log("log") and not holds_log("other")
+    }
+  }
+
+  io.save("other", "1,".repeat(usual_header_bytes))
+  expect not holds_log("other")
+}
+
 test "the timeline never overwrites the stream" with scenarios {
   with_tool(() => {
     expect run_command("log {small_options} --out new --timeline ./new")
