@@ -59,3 +59,41 @@ test "rows may go back by a second, or in one time alone, or for another sensor"
     _ = expect_stream("--rate 1 -l hip=5ms -l knee=5ms", log, stream)
   })
 }
+
+test "with no longest gap, a silence of over an hour that every sensor spans refuses the log"
+    with scenarios {
+  log = """
+    1000,hip,0,1,0,0,0
+    9000,knee,7000,1,0,0,0
+    3600008000,hip,3600007001,0.8,0,0,0.6
+    3600019000,knee,3600017000,0.6,0.8,0,0
+    """
+  scenarios.run(
+    main.main,
+    autostart: false,
+    () => expect_bad_log(
+      "--rate 0.001 -l hip=5ms -l knee=15ms",
+      log,
+      "the event times 7000 and 3600007001 are more than an hour apart, with none between them",
+    ),
+  )
+}
+
+test "a stray time that the sensors don't all reach is accepted" with scenarios {
+  log = """
+    1799999999991000,knee,0,1,0,0,0
+    1800000000002000,hip,1800000000000000,1,0,0,0
+    1800000000009000,knee,1800000000000000,1,0,0,0
+    1800000000012000,hip,1800000000010000,0.8,0,0,0.6
+    1800000000019000,knee,1800000000010000,0.6,0.8,0,0
+    """
+  stream = """
+    1800000000015000,180000000000,1800000000000000,0,hip,1.000000000,0.000000000,0.000000000,0.000000000
+    1800000000015000,180000000000,1800000000000000,0,knee,1.000000000,0.000000000,0.000000000,0.000000000
+    1800000000025000,180000000001,1800000000010000,0,hip,0.800000000,0.000000000,0.000000000,0.600000000
+    1800000000025000,180000000001,1800000000010000,0,knee,0.600000000,0.800000000,0.000000000,0.000000000
+    """
+  scenarios.run(main.main, autostart: false, () => {
+    _ = expect_stream("--rate 100 -l hip=5ms -l knee=15ms", log, stream)
+  })
+}
