@@ -7,7 +7,8 @@ import ./finality { Finality }
 import ./fuser { Lateness }
 import ./missing { Missing }
 import ./pose_stream
-import ./replay { Arrival, Sensor }
+import ./replay { Arrival, Sensor, is_log_of }
+import ./stream { has_no_long_silence }
 import ./summary { Summary }
 import ./ticks { Rate }
 import ./timeline
@@ -58,6 +59,9 @@ table Failure | exit_code: u8 {
 data Stop { failure: Failure, message: Text }
 
 fn read_log(log: cli.FileOrDash, sensors: [Sensor], max_gap: MaxGap?) -> List<Arrival> {
+  claim if succeeds { is_log_of(result, sensors) }
+  claim if succeeds { has_no_long_silence(result, max_gap, sensors.size) }
+
   bytes = io.reader_or_stdin(log.path()).read_all() catch e {
     fail Stop { failure: :cannot_run, message: "{e}" }
   }

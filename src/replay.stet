@@ -10,8 +10,8 @@ import ./fuser {
 }
 import ./orientation { Pose }
 import ./stream {
-  Stream, count_for, has_both_sides, has_sample, is_current, is_prompt, is_reopened, is_row_in,
-  is_settled, is_signed_in, latest_pose, pose_before,
+  Stream, count_for, has_both_sides, has_no_long_silence, has_sample, is_spanned, is_current,
+  is_prompt, is_reopened, is_row_in, is_settled, is_signed_in, latest_pose, pose_before,
 }
 import ./ticks { Rate, Time, tick_time }
 import ./track { MaxGap, Sample, Track }
@@ -43,6 +43,7 @@ pub fn replay<E>(
   handle: fn(Event) fails E,
 ) -> Stream {
   proved require sensors.size > 0 and is_log_of(arrivals, sensors)
+  proved require has_no_long_silence(arrivals, max_gap, sensors.size)
   claim if succeeds {
     result.rate == rate
       and result.max_gap == max_gap
@@ -60,6 +61,9 @@ pub fn replay<E>(
 
   // The last row for each tick and sensor is the one that the whole log gives.
   claim if succeeds { result.is_up_to_date() }
+
+  // A wild time can't make the stream run on through years with no samples.
+  claim if succeeds { result.crosses_no_long_silence() }
 
   var fuser = Fuser.new(rate, max_gap, is_continuous, sensors.map(sensor => sensor.lateness))
   var stream = Stream.new(rate, max_gap, is_continuous, sensors)
@@ -83,6 +87,7 @@ pub fn replay<E>(
   // The clock runs on after the log ends, so that the last ticks wait out their promises too.
   emit_before(edit fuser, edit stream, Int.max_value(), handle)
   proof is_up_to_date(fuser, stream)
+  proof crosses_no_long_silence(fuser, stream)
   stream
 }
 

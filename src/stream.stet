@@ -127,6 +127,41 @@ pub spec fn has_both_sides(log: [Arrival], time: Int) -> Bool {
     and any arrival in log { arrival.sample.time >= time }
 }
 
+// True if the log reaches far enough on both sides of `time` for a stream to get there. With no
+// longest gap, each sensor has to.
+pub spec fn is_spanned(log: [Arrival], max_gap: MaxGap?, sensor_count: Int, time: Int) -> Bool {
+  has_both_sides(log, time)
+    and (max_gap is not none or every sensor in 0..sensor_count {
+      has_sample(log, sensor, -ticks.max_time, time)
+        and has_sample(log, sensor, time, ticks.max_time)
+    })
+}
+
+// True if the rig's samples on either side of `time` are at most an hour apart, or at most the
+// longest gap.
+pub spec fn is_near_samples(log: [Arrival], max_gap: MaxGap?, time: Int) -> Bool {
+  any before in log {
+    any after in log {
+      apart = after.sample.time - before.sample.time
+      before.sample.time <= time <= after.sample.time
+        and (apart <= 3_600_000_000 or (max_gap is some(gap) and apart <= gap.micros()))
+    }
+  }
+}
+
+pub spec fn has_no_long_silence(log: [Arrival], max_gap: MaxGap?, sensor_count: Int) -> Bool {
+  opaque
+  every time: Int {
+    if is_spanned(log, max_gap, sensor_count, time) { is_near_samples(log, max_gap, time) }
+  }
+}
+
+// True if the stream is never in a long silence, at its ticks or between them.
+pub spec fn Stream.crosses_no_long_silence(self) -> Bool {
+  (some(first), some(last)) = (@frames.first(), @frames.last()) else return true
+  every time in first.time..=last.time { is_near_samples(@log, @max_gap, time) }
+}
+
 // True if no sample with an event time after `horizon` could change the sensor's row at `time`.
 // Either its next sample is no later than that, or its previous one is too far back to reach past
 // it. With no longest gap, it needs a sample on each side.

@@ -162,6 +162,32 @@ proof fn is_up_to_date(fuser: Fuser, stream: Stream) {
   }
 }
 
+// The log spans the first tick and the last, and so every time between them.
+proof fn crosses_no_long_silence(fuser: Fuser, stream: Stream) {
+  require is_in_step(fuser, stream)
+  require has_no_long_silence(stream.log, stream.max_gap, stream.sensors.size)
+  claim stream.crosses_no_long_silence()
+
+  agree_on_certainty(fuser, stream)
+  if (stream.frames.first(), stream.frames.last()) is (some(first), some(last)) {
+    emitted_tick_is_spanned(fuser, stream, first.tick)
+    emitted_tick_is_spanned(fuser, stream, last.tick)
+    prove every time in first.time..=last.time {
+      is_spanned(stream.log, stream.max_gap, stream.sensors.size, time)
+    }
+  }
+}
+
+proof fn emitted_tick_is_spanned(fuser: Fuser, stream: Stream, tick: Int) {
+  require has_same_setup(fuser, stream), has_same_samples(fuser.feeds, stream.log)
+  require fuser.first_tick <= tick < fuser.next_tick
+  claim is_spanned(stream.log, stream.max_gap, stream.sensors.size, tick_time(fuser.rate, tick))
+
+  agree_on_both_sides(fuser.feeds, stream.log, tick_time(fuser.rate, tick))
+  agree_on_certainty(fuser, stream)
+  prove fuser.max_gap is not none or fuser.is_certain(tick, fuser.clock - 1)
+}
+
 proof fn poses_after_tick(feeds: [Feed], frames: [Frame], revisions: [Revision], next: Frame) {
   require has_same_poses(feeds, frames, revisions), count_for(next.tick, revisions) == 0
   require next.poses.size == feeds.size
