@@ -17,6 +17,7 @@
 11. When I get a pose with `--continuous`, it never has a negative dot product with the one that I then have for that sensor's tick before.
 12. With `--continuous`, each sensor's last rows, read in tick order, make curves with no jump.
 13. `--out` and `--timeline` never replace a readable log.
+14. No stream crosses more than an hour in which no sensor has a sample, unless `--max-gap` is at least that long.
 
 ## Other rules
 - A sample that arrives exactly at its event time plus the lateness is on time. So is one that arrives before its event time.
@@ -25,7 +26,7 @@
 - Once the stream has begun, its start doesn't move, even if a late sample would have let it start earlier.
 - If a sensor sends two samples with one event time, the one that arrives later is taken as a correction, and replaces the other.
 - Each sample of a backlog produces its own revisions. If a sensor sends what it missed oldest first, each sample revises the rest of the gap, so the work grows with the square of the gap: 30 seconds at 100 Hz, with ticks at 60 Hz, give 2.7 million revisions. That doesn't happen across a gap that's longer than `--max-gap`, though with `--continuous` a sample can still flip the poses after the gap.
-- With `--max-gap`, a log is bad if two neighbouring event times, of any sensors, are more than an hour apart and also more than that gap. The message gives the earliest such pair.
+- Of several pairs of wild event times, the message gives the earliest in time, whatever their lines. A log with a bad row as well is refused for the row.
 - A sensor's highest arrival time and highest event time, which a row is held against to find a restart, may be on different lines.
 - The clock runs on after the log ends, so the last ticks are emitted when their promises run out.
 - Every sensor in the log needs a `--lateness`, so its name can't be empty or have an `=`. A sensor that has a lateness and no samples gives a stream with no ticks, and the exit code is still 0. With `--max-gap`, it's missing at every tick instead.

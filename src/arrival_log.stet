@@ -1,7 +1,10 @@
 // Reads a log of arrivals from CSV.
+part proofs/arrival_log
+
 import csv
 import ./orientation { Orientation }
 import ./replay { Arrival, Sensor, is_log_of }
+import ./stream { has_no_long_silence, has_sample, is_near_samples, is_spanned }
 import ./ticks { Time }
 import ./track { MaxGap, Sample }
 
@@ -14,7 +17,7 @@ pub type Problem =
   | unknown_sensor(line: Int, name: Text)
   | not_a_rotation(line: Int)
   | clock_restarted(line: Int, name: Text)
-  | wild_times(earlier: Int, later: Int)
+  | wild_times(earlier: Int, later: Int, has_max_gap: Bool)
 
 pub Problem is Shown {
   fn text(self) -> LogLine {
@@ -24,7 +27,9 @@ pub Problem is Shown {
       :unknown_sensor(line, name) => "the sensor {name} has no --lateness, on line {line}"
       :not_a_rotation(line) => "a quaternion can't be zero, infinite or NaN, on line {line}"
       :clock_restarted(line, name) => "the clock seems to have restarted, since both of {name}'s times go back by more than a second, on line {line}"
-      :wild_times(earlier, later) => "the event times {earlier} and {later} are more than an hour and more than --max-gap apart, with none between them"
+      :wild_times(earlier, later, false) =>
+        "the event times {earlier} and {later} are more than an hour apart, with none between them"
+      :wild_times(earlier, later, true) => "the event times {earlier} and {later} are more than an hour and more than --max-gap apart, with none between them"
     }
   }
 }
@@ -110,15 +115,55 @@ fn add_line(edit reader: csv.LineReader, line: Str) -> csv.LineResult {
   reader.add_line(if line.is_blank() and not reader.is_mid_row() { "" } else { line })
 }
 
-// A tracker may stamp its samples 0 until its clock is set, and the stream would have an empty row
-// for every tick from then until now.
-pub fn check_event_times(arrivals: [Arrival], max_gap: MaxGap) {
+// A tracker may stamp its samples 0 until its clock is set, and the stream would have a row for
+// every tick from then until now. With no longest gap, it covers only what every sensor does, so
+// the other times do no harm.
+pub fn check_event_times(arrivals: [Arrival], max_gap: MaxGap?, sensor_count: Size) {
+  proved require every arrival in arrivals { arrival.sensor < sensor_count }
+  claim succeeds == has_no_long_silence(arrivals, max_gap, sensor_count)
+
+  (firsts, lasts) = first_and_last_times(arrivals, sensor_count)
+  longest = max(1h, max_gap else 1h).micros()
+  times = sorted_times(arrivals)
+  for position in 1..times.size {
+    invariant times.size == 0
+      or has_no_long_silence_by(arrivals, max_gap, sensor_count, times[position - 1])
+
+    (earlier, later) = (times[position - 1], times[position])
+    proof are_neighbours_in(arrivals, times, position)
+    proof between_neighbours(arrivals, max_gap, sensor_count, earlier, later)
+    if later - earlier <= longest { continue }
+    if max_gap is not none { fail Problem.wild_times(earlier, later, has_max_gap: true) }
+    if firsts.all(first => first <= earlier) and lasts.all(last => last >= later) {
+      fail Problem.wild_times(earlier, later, has_max_gap: false)
+    }
+  }
+}
+
+fn sorted_times(arrivals: [Arrival]) -> List<Time> {
+  claim are_sorted_times_of(result, arrivals)
+
   var times = arrivals.map(arrival => arrival.sample.time)
   times.sort_by_int(time => time)
-  for position in 1..times.size {
-    (earlier, later) = (times[position - 1], times[position])
-    if later - earlier > max(1h, max_gap).micros() { fail Problem.wild_times(earlier, later) }
+  times
+}
+
+// Returns each sensor's earliest and latest event times. For one with no samples, they're beyond
+// the latest and the earliest that a log may give.
+fn first_and_last_times(arrivals: [Arrival], sensor_count: Size) -> (List<Int>, List<Int>) {
+  proved require every arrival in arrivals { arrival.sensor < sensor_count }
+  claim are_ends_of(result.0, result.1, arrivals, sensor_count)
+
+  var firsts = List.filled(sensor_count, Int.max_value())
+  var lasts = List.filled(sensor_count, Int.min_value())
+  for position, Arrival { sensor, sample, .. } in arrivals {
+    invariant are_ends_of(firsts, lasts, arrivals[..position], sensor_count)
+
+    firsts[sensor] = min(firsts[sensor], sample.time)
+    lasts[sensor] = max(lasts[sensor], sample.time)
   }
+
+  (firsts, lasts)
 }
 
 // This is what `trim_cells` removes.

@@ -188,11 +188,14 @@ test "a log is read if each sensor's lines are in order of arrival, or of event 
 const hour = 3_600_000_000
 
 // The sensors take turns.
-fn wild_pair(times: [Int], max_gap: MaxGap) -> (Int, Int)? {
+fn wild_pair(times: [Int], max_gap: MaxGap?) -> (Int, Int)? {
   rows =
     List.filled_by(times.size, line => "{line},{["hip", "knee"][line % 2]},{times[line]},1,0,0,0\n")
   arrivals = read_for_a_leg(header + rows.join(""))
-  check_event_times(arrivals, max_gap) catch :wild_times(earlier, later) { return (earlier, later) }
+  check_event_times(arrivals, max_gap, 2) catch :wild_times(earlier, later, _) {
+    return (earlier, later)
+  }
+
   none
 }
 
@@ -208,4 +211,16 @@ test "wild times are neighbours in event order, whichever sensors sent them" {
   expect wild_pair([0, hour, 2 * hour], 0s) is none
   expect wild_pair([0, 2 * hour, hour], 0s) is none
   expect wild_pair([9 * hour, 5 * hour, 0, 7, 7], 0s) == (7, 5 * hour)
+}
+
+test "with no longest gap, times are wild only if every sensor is on both sides of them" {
+  expect wild_pair([], none) is none and wild_pair([0, 0, hour, hour], none) is none
+  expect wild_pair([0, 0, hour + 1, hour + 1], none) == (0, hour + 1)
+  expect wild_pair([0, 0, 2 * hour], none) is none
+  expect wild_pair([0, 2 * hour, 2 * hour], none) is none
+  expect wild_pair([0, 2 * hour], none) is none
+
+  // The first gap is before the knee begins.
+  expect wild_pair([0, 2 * hour, 9 * hour, 4 * hour, 9 * hour, 9 * hour], none)
+    == (2 * hour, 4 * hour)
 }

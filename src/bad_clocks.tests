@@ -97,3 +97,18 @@ test "a stray time that the sensors don't all reach is accepted" with scenarios 
     _ = expect_stream("--rate 100 -l hip=5ms -l knee=15ms", log, stream)
   })
 }
+
+test "a sensor with no samples is on neither side of a silence" with scenarios {
+  log = "0,hip,0,1,0,0,0\n1800000000000000,hip,1800000000000000,1,0,0,0"
+  scenarios.run(main.main, autostart: false, () => {
+    expect_bad_log(
+      "-r 60 -l hip=5ms",
+      log,
+      "the event times 0 and 1800000000000000 are more than an hour apart, with none between them",
+    )
+
+    input = "arrival_us,sensor,event_us,w,x,y,z\n{log}\n"
+    result = run_command("- -r 60 -l hip=5ms -l toe=5ms", input)
+    expect result.exit_code == 0 and result.stdout.lines().size == 1
+  })
+}

@@ -198,7 +198,7 @@ test "a sample from before a tracker's clock was set refuses the log" with scena
 
     expect read_file("poses") is none and read_file("t.svg") is none
 
-    // Without the option, any time is believed.
+    // Without the option, the stream doesn't reach a time that only the knee has.
     expect run_command(command, input: log).exit_code == 0
   })
 }

@@ -71,10 +71,8 @@ fn read_log(log: cli.FileOrDash, sensors: [Sensor], max_gap: MaxGap?) -> List<Ar
     fail Stop { failure: :bad_log, message: "{e}" }
   }
 
-  if max_gap is some(gap) {
-    arrival_log.check_event_times(arrivals, gap) catch e {
-      fail Stop { failure: :bad_log, message: "{e}" }
-    }
+  arrival_log.check_event_times(arrivals, max_gap, sensors.size) catch e {
+    fail Stop { failure: :bad_log, message: "{e}" }
   }
 
   arrivals

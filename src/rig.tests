@@ -314,6 +314,25 @@ fn Rig.seems_restarted(self, position: Size) -> Bool {
     and earlier.any(other => other.event > line.event + 1s.micros())
 }
 
+// Returns the first two neighbouring event times that are too far apart.
+fn Rig.wild_times(self) -> (Int, Int)? {
+  events = @lines.map(line => line.event)
+  for earlier in events.sorted() {
+    later = try events.filter(event => event > earlier).min()
+    is_wild = if @max_gap is some(gap) {
+      later - earlier > gap
+    } else {
+      List
+        .filled_by(@promises.size, sensor => Size(sensor))
+        .all(sensor => neighbours(@lines, sensor, earlier + 1) is not none)
+    }
+
+    if is_wild and later - earlier > 1h.micros() { return (earlier, later) }
+  }
+
+  none
+}
+
 // Returns the number of revisions.
 fn Rig.expect_same_as_model(self) -> Int {
   result = run_command("- {@options()} --timeline t.svg", input: @log())
@@ -324,6 +343,12 @@ fn Rig.expect_same_as_model(self) -> Int {
     expect result.exit_code == 1 and result.stdout == ""
     expect result.stderr.ends_with(", on line {position + 2}\n")
     return Rig { ..self, lines: @lines.sorted_by(line => line.arrival) }.expect_same_as_model()
+  }
+
+  if @wild_times() is some((earlier, later)) {
+    expect result.exit_code == 1 and result.stdout == ""
+    expect result.stderr.starts_with("posefuse: the event times {earlier} and {later} are ")
+    return 0
   }
 
   rows = @modelled_rows()
@@ -338,8 +363,9 @@ fn Rig.expect_same_as_model(self) -> Int {
   rows.count(row => row.revision > 0)
 }
 
-// In microhertz. The first three are for video, and the others are very slow or fast.
-const rates = [23_976_024, 29_970_000, 60_000_000, 1, 333_333, 999_999_999_999]
+// In microhertz. The first three are for video, and the others are very slow or fast. At 777, some
+// logs have a silence of over an hour, and at 1 they all do.
+const rates = [23_976_024, 29_970_000, 60_000_000, 1, 777, 333_333, 999_999_999_999]
 
 // A clock may count from 1970, pass 0, or be near either end of what's allowed.
 const origins = [
@@ -367,8 +393,8 @@ test "so it does at each rate on each clock, with plenty of revisions" with scen
   })
 }
 
-// The gap is often just that between two samples. At the slowest rate, it has to be long enough for
-// no time to be wild, and a sensor is only missing before its first sample and after its last.
+// The gap is often just that between two samples. At the slowest rates, it has to be long enough
+// for no time to be wild, and a sensor is only missing before its first sample and after its last.
 fn Rig.with_max_gap(self, edit rng: random.Rng) -> Rig {
   period = trillion / @microhertz
   (one, other) = (@lines[rng.below(@lines.size)], @lines[rng.below(@lines.size)])
