@@ -277,7 +277,7 @@ pub fn Fuser.receive(edit self, sensor: Size, sample: Sample) -> List<Revision> 
   }
 
   proof if @has_started() { emitted_ticks_are_in_range(old self) }
-  (from, to) = @ticks_in_reach(sensor, sample.time)
+  (from, to) = @ticks_in_reach(sensor, sample)
   proof on_time_samples_reach_only_what_is_uncertain(old self, sensor, sample.time, from, to)
 
   edit track = @feeds[sensor].track
@@ -387,14 +387,21 @@ fn add_to_curve(
 
 // Returns the range of emitted ticks that a sample at `time` would give a pose. Leaving out the
 // gaps that stay too long keeps a backlog from going over the rest of its dropout for each sample.
-fn Fuser.ticks_in_reach(self, sensor: Size, time: Time) -> (Int, Int) {
+fn Fuser.ticks_in_reach(self, sensor: Size, sample: Sample) -> (Int, Int) {
   require sensor < @feeds.size
   claim @first_tick <= result.0 <= result.1 and (result.0 == result.1 or result.1 <= @next_tick)
   claim every tick in @first_tick..@next_tick {
-    (result.0 <= tick < result.1) == @feeds[sensor].track.is_in_reach(tick_time(@rate, tick), time)
+    (result.0 <= tick < result.1)
+      == @feeds[sensor].track.is_in_reach(tick_time(@rate, tick), sample.time)
+  }
+
+  // A sample from a sensor at rest goes over only the empty rows that it fills.
+  claim if @feeds[sensor].track.is_still_around(sample) {
+    every tick in result.0..result.1 { not @feeds[sensor].track.has_pose(tick_time(@rate, tick)) }
   }
 
   track = @feeds[sensor].track
+  time = sample.time
   var first: Int = time, last: Int = time
   if track.at_or_before(time - 1) is some(before) and is_bridged(@max_gap, before.time, time) {
     first = before.time + 1

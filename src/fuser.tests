@@ -142,6 +142,8 @@ test "a sample of a backlog doesn't go over the ticks that stay empty" {
   fuser.deliver(0, 0, 0, 0.0)
   fuser.deliver(0, 0, 5000, 0.0)
   expect fuser.ticks_before(9000).size == 51
-  expect [250, 2500, 4750].map(time => fuser.ticks_in_reach(0, time))
-    == [(1, 3), (25, 26), (48, 50)]
+  expect [250, 2500, 4750].map(time => fuser.ticks_in_reach(0, Sample {
+    time,
+    orientation: turned(0.0),
+  })) == [(1, 3), (25, 26), (48, 50)]
 }

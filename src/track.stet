@@ -58,6 +58,15 @@ pub spec fn Track.is_in_reach(self, time: Int, newcomer: Time) -> Bool {
     })
 }
 
+// True if the samples next to `newcomer`, and any that it would replace, all have its orientation.
+pub spec fn Track.is_still_around(self, newcomer: Sample) -> Bool {
+  every other: Sample {
+    not @holds(other)
+      or other.orientation == newcomer.orientation
+      or @has_between(min(other.time, newcomer.time) + 1, max(other.time, newcomer.time) - 1)
+  }
+}
+
 // True if this is `earlier` with `sample` added, in place of any that has the same time.
 pub spec fn Track.is_with(self, earlier: Track, sample: Sample) -> Bool {
   @max_gap == earlier.max_gap
