@@ -25,7 +25,8 @@
 - Without `--max-gap`, the stream covers only the time that all the sensors cover. With it, the stream covers the time from the earliest event time that has arrived when it begins to the latest in the log. Nothing is extrapolated.
 - Once the stream has begun, its start doesn't move, even if a late sample would have let it start earlier.
 - If a sensor sends two samples with one event time, the one that arrives later is taken as a correction, and replaces the other.
-- Each sample of a backlog produces its own revisions. If a sensor sends what it missed oldest first, each sample revises the rest of the gap, so the work grows with the square of the gap: 30 seconds at 100 Hz, with ticks at 60 Hz, give 2.7 million revisions. That doesn't happen across a gap that's longer than `--max-gap`, though with `--continuous` a sample can still flip the poses after the gap.
+- Each sample of a backlog produces its own revisions. If a turning sensor sends what it missed oldest first, each sample revises the rest of the gap, so the work grows with the square of the gap: 30 seconds at 100 Hz, with ticks at 60 Hz, give 2.7 million revisions. That doesn't happen across a gap that's longer than `--max-gap`, though with `--continuous` a sample can still flip the poses after the gap.
+- A backlog from a sensor at rest takes about as long as on time, in any order. At rest means that it has the same reading as the samples on both sides of its gap, whatever the sign. Readings that differ at all count as turning, even if they print alike.
 - Of several pairs of wild event times, the message gives the earliest in time, whatever their lines. A log with a bad row as well is refused for the row.
 - A sensor's highest arrival time and highest event time, which a row is held against to find a restart, may be on different lines.
 - The clock runs on after the log ends, so the last ticks are emitted when their promises run out.

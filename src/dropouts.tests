@@ -224,3 +224,29 @@ test "the longest gap and lateness add up without overflow, at the ends of time"
       == "{time + 2 * 320_000_000 * 1h.micros()},{time + 1},{time + 1},0,a,,,,"
   })
 }
+
+test "a sensor at rest fills its empty rows, and is revised only when it moves" with scenarios {
+  log = """
+    1000,base,0,0.8,0,0,0.6
+    41000,base,40000,0.8,0,0,0.6
+    50000,base,20000,0.8,0,0,0.6
+    51000,base,10000,0.8,0,0,0.6
+    52000,base,25000,0.6,0,0,0.8
+    53000,base,25000,0.8,0,0,0.6
+    """
+  stream = """
+    5000,0,0,0,base,0.800000000,0.000000000,0.000000000,0.600000000
+    41000,1,10000,0,base,,,,
+    41000,2,20000,0,base,,,,
+    41000,3,30000,0,base,,,,
+    45000,4,40000,0,base,0.800000000,0.000000000,0.000000000,0.600000000
+    50000,1,10000,1,base,0.800000000,0.000000000,0.000000000,0.600000000
+    50000,2,20000,1,base,0.800000000,0.000000000,0.000000000,0.600000000
+    50000,3,30000,1,base,0.800000000,0.000000000,0.000000000,0.600000000
+    52000,3,30000,2,base,0.672882973,0.000000000,0.000000000,0.739748947
+    53000,3,30000,3,base,0.800000000,0.000000000,0.000000000,0.600000000
+    """
+  scenarios.run(main.main, autostart: false, () => {
+    _ = expect_stream("--rate 100 -l base=5ms --max-gap 20ms", log, stream)
+  })
+}

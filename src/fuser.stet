@@ -188,9 +188,14 @@ pub fn is_late(time: Time, lateness: Lateness, now: Int) -> Bool {
   now > time + lateness.micros()
 }
 
-proof fn only_late_samples_reach_what_is_certain(feed: Feed, time: Int, newcomer: Time, now: Int) {
+proof fn only_late_samples_reach_what_is_certain(
+  feed: Feed,
+  time: Int,
+  newcomer: Sample,
+  now: Int,
+) {
   claim if feed.is_certain(time, now - 1) and feed.track.is_in_reach(time, newcomer) {
-    is_late(newcomer, feed.lateness, now)
+    is_late(newcomer.time, feed.lateness, now)
   }
 }
 
@@ -278,7 +283,7 @@ pub fn Fuser.receive(edit self, sensor: Size, sample: Sample) -> List<Revision> 
 
   proof if @has_started() { emitted_ticks_are_in_range(old self) }
   (from, to) = @ticks_in_reach(sensor, sample)
-  proof on_time_samples_reach_only_what_is_uncertain(old self, sensor, sample.time, from, to)
+  proof on_time_samples_reach_only_what_is_uncertain(old self, sensor, sample, from, to)
 
   edit track = @feeds[sensor].track
   changes = if @is_continuous {
@@ -288,7 +293,7 @@ pub fn Fuser.receive(edit self, sensor: Size, sample: Sample) -> List<Revision> 
   }
 
   proof if @is_continuous {
-    curves_after_sample(old self, @curves, @feeds, sensor, sample.time, from, to, changes)
+    curves_after_sample(old self, @curves, @feeds, sensor, sample, from, to, changes)
   }
 
   prove every change in changes { from < to and from <= change.tick < @next_tick }
@@ -327,7 +332,7 @@ pub fn Fuser.receive(edit self, sensor: Size, sample: Sample) -> List<Revision> 
 
 // Adds a sample whose reach is the ticks in from..to, and returns the poses that it changes.
 fn add_to_track(edit track: Track, rate: Rate, sample: Sample, from: Int, to: Int) -> List<Point> {
-  proved require is_in_reach(track, rate, sample.time, from, to)
+  proved require is_in_reach(track, rate, sample, from, to)
   claim terminates
   claim is_added(track, old track, sample) and is_in_tick_order(result)
   claim every change in result {
@@ -370,7 +375,7 @@ fn add_to_curve(
   from: Int,
   to: Int,
 ) -> List<Point> {
-  proved require is_in_reach(track, rate, sample.time, from, to)
+  proved require is_in_reach(track, rate, sample, from, to)
   claim terminates
   claim is_added(track, old track, sample) and curve.differs_by(old curve, result)
   claim every change in result { from < to and from <= change.tick }
@@ -385,14 +390,15 @@ fn add_to_curve(
   curve.revise(from, poses)
 }
 
-// Returns the range of emitted ticks that a sample at `time` would give a pose. Leaving out the
-// gaps that stay too long keeps a backlog from going over the rest of its dropout for each sample.
+// Returns the range of emitted ticks that a sample could change. Leaving out the gaps that stay too
+// long, and those where the sensor stays at rest, keeps a backlog from going over the rest of its
+// dropout for each sample.
 fn Fuser.ticks_in_reach(self, sensor: Size, sample: Sample) -> (Int, Int) {
   require sensor < @feeds.size
   claim @first_tick <= result.0 <= result.1 and (result.0 == result.1 or result.1 <= @next_tick)
   claim every tick in @first_tick..@next_tick {
     (result.0 <= tick < result.1)
-      == @feeds[sensor].track.is_in_reach(tick_time(@rate, tick), sample.time)
+      == @feeds[sensor].track.is_in_reach(tick_time(@rate, tick), sample)
   }
 
   // A sample from a sensor at rest goes over only the empty rows that it fills.
@@ -413,7 +419,7 @@ fn Fuser.ticks_in_reach(self, sensor: Size, sample: Sample) -> (Int, Int) {
 
   from = max(@first_tick, ticks.first_from(@rate, first))
   to = min(@next_tick, ticks.first_from(@rate, last + 1))
-  (from, max(from, to))
+  if to <= from or track.is_at_rest_for(sample) { (from, from) } else { (from, to) }
 }
 
 // Emits the next tick, if it became certain before the clock's time.

@@ -137,6 +137,18 @@ test "a tick that waited for a silent rig names the sensor whose sample ended th
   expect fuser.emit()?.waited_for == 2
 }
 
+test "a sample at rest revises nothing, unless a neighbour or the sample it replaces differs" {
+  var fuser = fuser_with([10us])
+  for time in [0, 400] { fuser.deliver(0, 0, time, 30.0) }
+  expect fuser.ticks_before(1000).size == 5
+  expect fuser.revised_by(1000, 0, 200, 30.0) == []
+  expect fuser.revised_by(1000, 0, 200, 390.0) == []  // It has the other sign.
+  expect fuser.revised_by(1001, 0, 200, 50.0) == [(1, 1), (2, 1), (3, 1)]
+  expect fuser.revised_by(1002, 0, 200, 30.0) == [(1, 2), (2, 2), (3, 2)]
+  expect fuser.revised_by(1003, 0, 400, 50.0) == [(3, 3), (4, 1)]
+  expect fuser.revised_by(1004, 0, 350, 30.0) == [(3, 4)]
+}
+
 test "a sample of a backlog doesn't go over the ticks that stay empty" {
   var fuser = fuser_with([10us], 250us)
   fuser.deliver(0, 0, 0, 0.0)

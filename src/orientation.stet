@@ -82,7 +82,14 @@ pub fn Orientation.pose(self) -> Pose {
   Pose { w, x, y, z }.standard()
 }
 
+// Equal floats needn't be identical, since zero has two signs.
+pub proof fn equal_orientations_print_alike(one: Orientation, other: Orientation) {
+  require one == other
+  claim if one.pose() returns first and other.pose() returns second { first == second }
+}
+
 fn rounded(part: F64) -> Part {
+  if part == 0.0 { return 0 }  // Whichever its sign.
   NinePlaces.from_float(part, :half_even) else panic("a unit quaternion's parts are from -1 to 1")
 }
 

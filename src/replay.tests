@@ -274,6 +274,18 @@ test "so it does on busy logs" {
   expect revisions > 500
 }
 
+test "so it does for sensors that are mostly at rest" (seed: u32) {
+  var rng = random.new(seed)
+  log = List.filled_by(30, _ => Sent {
+    sensor: 0,
+    time: rng.below(41) - 10,
+    delay: rng.below(2) * rng.below(26),
+    ninths: if rng.below(8) == 0 { rng.below(18) } else { 1 + 9 * rng.below(2) },
+  })
+
+  _ = expect_same_streams(100 + rng.below(901), Gap.of(rng.below(20)), [2], log)
+}
+
 // Takes each sample's arrival time, event time and angle.
 fn arrivals_of(sent: [(Time, Time, F64)]) -> List<Arrival> {
   sent.map(((at, time, degrees)) => Arrival {

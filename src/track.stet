@@ -48,16 +48,6 @@ pub spec fn Track.shields(self, time: Int, newcomer: Int) -> Bool {
   }
 }
 
-// True if a sample at `newcomer` would be one of the two that the pose at `time` is made from.
-pub spec fn Track.is_in_reach(self, time: Int, newcomer: Time) -> Bool {
-  not @shields(time, newcomer)
-    and (time == newcomer or any other: Time {
-      @has(other)
-        and min(other, newcomer) <= time <= max(other, newcomer)
-        and is_bridged(@max_gap, min(other, newcomer), max(other, newcomer))
-    })
-}
-
 // True if the samples next to `newcomer`, and any that it would replace, all have its orientation.
 pub spec fn Track.is_still_around(self, newcomer: Sample) -> Bool {
   every other: Sample {
@@ -65,6 +55,24 @@ pub spec fn Track.is_still_around(self, newcomer: Sample) -> Bool {
       or other.orientation == newcomer.orientation
       or @has_between(min(other.time, newcomer.time) + 1, max(other.time, newcomer.time) - 1)
   }
+}
+
+// True if `newcomer` only repeats what the sensor was already taken to be doing: staying still.
+pub spec fn Track.is_repeated_by(self, newcomer: Sample) -> Bool {
+  opaque
+  @is_still_around(newcomer) and @has_pose(newcomer.time)
+}
+
+// True if `newcomer` would be one of the two samples that the pose at `time` is made from, and
+// isn't just a repeat.
+pub spec fn Track.is_in_reach(self, time: Int, newcomer: Sample) -> Bool {
+  not @is_repeated_by(newcomer)
+    and not @shields(time, newcomer.time)
+    and (time == newcomer.time or any other: Time {
+      @has(other)
+        and min(other, newcomer.time) <= time <= max(other, newcomer.time)
+        and is_bridged(@max_gap, min(other, newcomer.time), max(other, newcomer.time))
+    })
 }
 
 // True if this is `earlier` with `sample` added, in place of any that has the same time.
@@ -95,14 +103,16 @@ pub fn Track.add(edit self, sample: Sample) {
 
   // It makes no pose, and changes none, that's out of its reach.
   claim every time: Int {
-    (old self).is_in_reach(time, sample.time) or @has_pose(time) == (old self).has_pose(time)
+    (old self).is_in_reach(time, sample) or @has_pose(time) == (old self).has_pose(time)
   }
 
   claim every time: Int {
-    if not (old self).is_in_reach(time, sample.time) { @pose_at(time) == (old self).pose_at(time) }
+    if not (old self).is_in_reach(time, sample) { @pose_at(time) == (old self).pose_at(time) }
   } by {
     if (old self).shields(time, sample.time) {
       shielded_pose_stays(old self, self, sample.time, time)
+    } else if (old self).is_repeated_by(sample) {
+      still_pose_stays(old self, self, sample, time)
     }
   }
 
@@ -123,6 +133,43 @@ proof fn shielded_pose_stays(earlier: Track, later: Track, newcomer: Int, time: 
   prove later.at_or_after(time)?.time == earlier.at_or_after(time)?.time  // Likewise.
   prove identical(later.at_or_before(time), earlier.at_or_before(time))
   prove identical(later.at_or_after(time), earlier.at_or_after(time))
+}
+
+proof fn still_pose_stays(earlier: Track, later: Track, newcomer: Sample, time: Int) {
+  require earlier.is_repeated_by(newcomer), later.is_with(earlier, newcomer)
+  require not earlier.shields(time, newcomer.time)
+  claim later.pose_at(time) == earlier.pose_at(time)
+
+  prove later.has_pose(time) == earlier.has_pose(time)
+
+  if (earlier.at_or_before(time), earlier.at_or_after(time)) is (some(before), some(after)) {
+    prove before.orientation == newcomer.orientation
+    prove after.orientation == newcomer.orientation
+    if (later.at_or_before(time), later.at_or_after(time)) is (some(first), some(second)) {
+      prove identical(first, before) or identical(first, newcomer)
+      prove identical(second, after) or identical(second, newcomer)
+      orientation.equal_orientations_print_alike(before.orientation, first.orientation)
+    }
+  }
+}
+
+// True if the sensor is already at rest with this sample's orientation, all around its time. Adding
+// it then changes no pose, since a sensor at rest keeps exactly the same one.
+pub fn Track.is_at_rest_for(self, sample: Sample) -> Bool {
+  claim result == @is_repeated_by(sample)
+
+  before = @at_or_before(sample.time) else return false
+  after = @at_or_after(sample.time) else return false
+
+  // If it would replace a sample, that's both of those, and its neighbours are one farther out.
+  nearby = [
+    before,
+    after,
+    @at_or_before(sample.time - 1) else before,
+    @at_or_after(sample.time + 1) else after,
+  ]
+  is_bridged(@max_gap, before.time, after.time)
+    and nearby.all(other => other.orientation == sample.orientation)
 }
 
 pub fn Track.at_or_before(self, time: Int) -> Sample? {

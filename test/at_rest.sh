@@ -37,7 +37,7 @@ expect_quick() {
   for signs in '' --continuous; do
     last_rows "$@" $signs > rows
     cmp expected rows
-    grep -q "^37201 ticks .* and $revisions revisions$" summary || { echo "$* $signs"; cat summary; exit 1; }
+    grep -q "^37,201 ticks .* and $revisions revisions$" summary || { echo "$* $signs"; cat summary; exit 1; }
   done
 }
 
@@ -45,6 +45,6 @@ for order in oldest_first newest_first scattered ends_first twice; do
   write_log $order > $order.csv
   expect_quick 0 $order.csv
   expect_quick 0 $order.csv --max-gap 1h
-  expect_quick 35999 $order.csv --max-gap 5m
-  expect_quick 35999 $order.csv --max-gap 100ms
+  expect_quick 35,999 $order.csv --max-gap 5m
+  expect_quick 35,999 $order.csv --max-gap 100ms
 done

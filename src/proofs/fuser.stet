@@ -27,17 +27,17 @@ pub spec fn are_same_but_at(earlier: [Curve], later: [Curve], tick: Int) -> Bool
   }
 }
 
-spec fn is_in_reach(track: Track, rate: Rate, newcomer: Time, from: Int, to: Int) -> Bool {
+spec fn is_in_reach(track: Track, rate: Rate, newcomer: Sample, from: Int, to: Int) -> Bool {
   from <= to and every tick in from..to {
     ticks.is_in_range(rate, tick) and track.is_in_reach(tick_time(rate, tick), newcomer)
   }
 }
 
 spec fn is_added(later: Track, earlier: Track, sample: Sample) -> Bool {
-  later.is_with(earlier, sample) and keeps_the_rest(later, earlier, sample.time)
+  later.is_with(earlier, sample) and keeps_the_rest(later, earlier, sample)
 }
 
-spec fn keeps_the_rest(later: Track, earlier: Track, newcomer: Time) -> Bool {
+spec fn keeps_the_rest(later: Track, earlier: Track, newcomer: Sample) -> Bool {
   every time: Int {
     earlier.is_in_reach(time, newcomer) or later.is_unchanged_at(earlier, time)
   }
@@ -63,7 +63,7 @@ spec fn has_rotations(
   }
 }
 
-spec fn is_reach_of(fuser: Fuser, sensor: Size, newcomer: Time, from: Int, to: Int) -> Bool {
+spec fn is_reach_of(fuser: Fuser, sensor: Size, newcomer: Sample, from: Int, to: Int) -> Bool {
   sensor < fuser.feeds.size
     and fuser.first_tick <= from <= to
     and (from == to or to <= fuser.next_tick)
@@ -77,14 +77,14 @@ spec fn is_reach_of(fuser: Fuser, sensor: Size, newcomer: Time, from: Int, to: I
 proof fn on_time_samples_reach_only_what_is_uncertain(
   fuser: Fuser,
   sensor: Size,
-  newcomer: Time,
+  newcomer: Sample,
   from: Int,
   to: Int,
 ) {
   require is_reach_of(fuser, sensor, newcomer, from, to)
-  claim if from < to and not is_late(newcomer, fuser.feeds[sensor].lateness, fuser.clock) {
+  claim if from < to and not is_late(newcomer.time, fuser.feeds[sensor].lateness, fuser.clock) {
     fuser.max_gap is not none and every tick in from..fuser.next_tick {
-      tick_time(fuser.rate, tick) < newcomer
+      tick_time(fuser.rate, tick) < newcomer.time
         and not fuser.feeds[sensor].is_certain(tick_time(fuser.rate, tick), fuser.clock - 1)
     }
   }
@@ -105,7 +105,7 @@ proof fn curves_after_sample(
   curves: [Curve],
   feeds: [Feed],
   sensor: Size,
-  newcomer: Time,
+  newcomer: Sample,
   from: Int,
   to: Int,
   changes: [Point],
