@@ -45,6 +45,26 @@ test "a log from a file or standard input gives a stream that's printed or saved
   })
 }
 
+const cut_warning = "warning: the last row has no line ending, and may be cut short\n"
+
+test "a log that's cut inside its last number is used, with a warning" with scenarios {
+  with_tool(() => {
+    log = "arrival_us,sensor,event_us,w,x,y,z\n1000,hip,0,1,0,0,0\n11000,hip,10000,0.8,0,0,0."
+    stream = """
+      5000,0,0,0,hip,1.000000000,0.000000000,0.000000000,0.000000000
+      15000,1,10000,0,hip,1.000000000,0.000000000,0.000000000,0.000000000
+      """
+    summary = """
+      2 ticks from 0 to 10000 us, and 0 revisions
+      hip: 2 samples from 0 to 10000 us, 0 late (promised 5 ms, slowest 1 ms)
+      """
+    expect run_command("- --rate 100 -l hip=5ms", input: log) == CommandResult {
+      stdout: "{pose_stream.header}{stream}\n",
+      stderr: "{summary}\n{cut_warning}",
+    }
+  })
+}
+
 test "a sensor with no samples holds up every tick, and the summary shows it" with scenarios {
   with_tool(() => {
     result = run_command("log {small_options} --lateness toe=1ms")
