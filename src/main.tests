@@ -65,6 +65,41 @@ test "a log that's cut inside its last number is used, with a warning" with scen
   })
 }
 
+test "wherever a log is cut, it's refused or warned of, unless its rows are all whole"
+    with scenarios {
+  ending = each("\n", "\r\n")
+  lines = [
+    "arrival_us,sensor,event_us,w,x,y,z",
+    "0,hip,0,1,0,0,0",
+    " ",
+    "9,hip,9,0.8,0,0,0.625 ",
+    "\t",
+  ]
+  with_tool(() => {
+    var whole_lines = ""
+    for position, line in lines {
+      for size in 0..line.size + ending.size {
+        piece = "{line}{ending}".first_bytes(size)
+        result = run_command("- -r 1000000 -l hip=5ms", input: whole_lines + piece)
+        if result.exit_code != 0 {
+          expect result.exit_code == 1 and result.stdout == "" and size != line.size
+          continue
+        }
+
+        // But for the warning, it's read as if the line had ended there.
+        ended = run_command("- -r 1000000 -l hip=5ms", input: "{whole_lines}{piece}\n")
+        is_in_row = position > 0 and not piece.is_blank()
+        expect result == CommandResult {
+          ..ended,
+          stderr: ended.stderr + if is_in_row { cut_warning } else { "" },
+        }
+      }
+
+      whole_lines += "{line}{ending}"
+    }
+  })
+}
+
 test "a sensor with no samples holds up every tick, and the summary shows it" with scenarios {
   with_tool(() => {
     result = run_command("log {small_options} --lateness toe=1ms")
