@@ -32,6 +32,7 @@
 - The clock runs on after the log ends, so the last ticks are emitted when their promises run out.
 - Every sensor in the log needs a `--lateness`, so its name can't be empty or have an `=`. A sensor that has a lateness and no samples gives a stream with no ticks, and the exit code is still 0. With `--max-gap`, it's missing at every tick instead.
 - A log needs its header, with each of the seven columns once, even if it has no rows. So an empty file is a bad log.
+- Only a row gets the warning of a cut. A header with no rows doesn't, nor do spaces after the last line ending. A cut that leaves a bad row, or falls between a row's CR and LF, refuses the log.
 - One bad row refuses the whole log, and nothing is written. Other columns, blank lines and spaces around a cell are ignored.
 - Times are within 10^18 microseconds of 0, and may be negative. The rate has at most 6 decimal places, and is at most 1,000,000.
 - A quaternion may have any length and either sign, but can't be zero, infinite or NaN.

@@ -90,6 +90,12 @@ pub fn read(text: Str, sensors: [Sensor]) -> List<Arrival> {
   arrivals
 }
 
+// True if the last line of a log that was read is a row, and has no line ending. CSV allows that,
+// but it's also all that shows of a cut inside the row's last number.
+pub fn may_be_cut(text: Str, arrivals: [Arrival]) -> Bool {
+  not arrivals.is_empty() and text.cut_last('\n').1 is some(rest) and not rest.is_blank()
+}
+
 // True if the lines begin with a header that has all seven columns, whether or not the rest of the
 // log could be read. It takes no line past the header.
 pub fn begins_with_header<E>(next_line: fn() -> List<u8>? fails E) -> Bool {

@@ -58,9 +58,11 @@ table Failure | exit_code: u8 {
 
 data Stop { failure: Failure, message: Text }
 
-fn read_log(log: cli.FileOrDash, sensors: [Sensor], max_gap: MaxGap?) -> List<Arrival> {
-  claim if succeeds { is_log_of(result, sensors) }
-  claim if succeeds { has_no_long_silence(result, max_gap, sensors.size) }
+data Recording { arrivals: List<Arrival>, may_be_cut: Bool }
+
+fn read_log(log: cli.FileOrDash, sensors: [Sensor], max_gap: MaxGap?) -> Recording {
+  claim if succeeds { is_log_of(result.arrivals, sensors) }
+  claim if succeeds { has_no_long_silence(result.arrivals, max_gap, sensors.size) }
 
   bytes = io.reader_or_stdin(log.path()).read_all() catch e {
     fail Stop { failure: :cannot_run, message: "{e}" }
@@ -75,7 +77,8 @@ fn read_log(log: cli.FileOrDash, sensors: [Sensor], max_gap: MaxGap?) -> List<Ar
     fail Stop { failure: :bad_log, message: "{e}" }
   }
 
-  arrivals
+  may_be_cut = arrival_log.may_be_cut(text, arrivals)
+  Recording { arrivals, may_be_cut }
 }
 
 // Returns the file that's named, or else the one that the standard stream is redirected to.
@@ -147,7 +150,7 @@ fn run(options: Options) {
   sensors = options.lateness.map(((name, lateness)) => Sensor { name, lateness })
 
   // The whole log is checked first, so that a bad row can't leave half a stream behind.
-  arrivals = read_log(options.log, sensors, options.max_gap)
+  Recording { arrivals, may_be_cut } = read_log(options.log, sensors, options.max_gap)
 
   // A log that's piped in as it's recorded may not have been in its file until now.
   refuse_overwriting(options)
@@ -182,6 +185,9 @@ fn run(options: Options) {
   }
 
   io.print_error(summary.lines(sensors, arrivals, missing).join("\n"))
+  if may_be_cut {
+    io.print_error("warning: the last row has no line ending, and may be cut short")
+  }
 }
 
 fn main() -> u8 {
