@@ -1,7 +1,7 @@
 # Notes
 
 ## Open questions
-- With `--continuous`, should a late sample revise the later ticks whose sign alone it changes? It does, since the last rows would otherwise have a jump, and rule 4 asks for it. But each such flip costs a row for every later pose of that sensor that's already out, so a log with many very late samples can take much longer with the flag, though it should take about as long. A long backlog that's sent newest first is the worst. Saving the flips until a backlog ends would be quicker, but would leave a jump in the meantime.
+None.
 
 ## Rules that must always hold
 1. I never get a tick while a sample that keeps its promise could still change it, going by the samples that have arrived.
@@ -38,7 +38,7 @@
 - A quaternion may have any length and either sign, but can't be zero, infinite or NaN.
 - A pose is rounded to 9 places. Without `--continuous`, its first nonzero part is positive, so its sign can flip from one tick to the next. It has changed only if it prints differently.
 - With `--continuous`, a pose has the sign that gives a positive dot product, as printed, with the last row of the sensor's latest earlier tick that has a pose. If there's none, or the product is exactly zero, its first nonzero part is positive. Zero is never printed with a minus sign.
-- With `--continuous`, a change of sign alone is a revision like any other. It takes the tick's next number, and the summary and the timeline count it. A sample's revisions come in tick order, with one for each tick that it changes.
+- With `--continuous`, a change of sign alone is a revision like any other. It takes the tick's next number, and the summary and the timeline count it. A sample's revisions come in tick order, with one for each tick that it changes. They're never saved up, however long a backlog is.
 - Samples that are exactly half a turn apart have no shorter way. The way that's taken doesn't depend on their signs, but rounding can make it depend on their lengths.
 - A tick waited for a sensor that wasn't certain until the tick came out, whether its promise was still running or its sample was late. If several weren't, the timeline names one of them.
 - With `--max-gap`, a tick that came out as soon as the rig had samples on both sides of it waited for the sensor whose sample gave it the side that it lacked. If several did so in one microsecond, the timeline names one of them.
