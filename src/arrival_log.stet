@@ -52,11 +52,7 @@ pub fn read(text: Str, sensors: [Sensor]) -> List<Arrival> {
   claim if succeeds { is_log_of(result, sensors) }
 
   var positions = Map<Text, Size>()
-  for position, sensor in sensors {
-    invariant every _, known in positions { known < sensors.size }
-
-    positions[sensor.name] = position
-  }
+  for position, sensor in sensors { positions[sensor.name] = position }
 
   var reader = new_reader()
   var arrivals = List<Arrival>(), highest = List.filled(sensors.size, Highest {})
@@ -136,7 +132,6 @@ pub fn check_event_times(arrivals: [Arrival], max_gap: MaxGap?, sensor_count: Si
       or has_no_long_silence_by(arrivals, max_gap, sensor_count, times[position - 1])
 
     (earlier, later) = (times[position - 1], times[position])
-    proof are_neighbours_in(arrivals, times, position)
     proof between_neighbours(arrivals, max_gap, sensor_count, earlier, later)
     if later - earlier <= longest { continue }
     if max_gap is not none { fail Problem.wild_times(earlier, later, has_max_gap: true) }
@@ -162,9 +157,7 @@ fn first_and_last_times(arrivals: [Arrival], sensor_count: Size) -> (List<Int>, 
 
   var firsts = List.filled(sensor_count, Int.max_value())
   var lasts = List.filled(sensor_count, Int.min_value())
-  for position, Arrival { sensor, sample, .. } in arrivals {
-    invariant are_ends_of(firsts, lasts, arrivals[..position], sensor_count)
-
+  for Arrival { sensor, sample, .. } in arrivals {
     firsts[sensor] = min(firsts[sensor], sample.time)
     lasts[sensor] = max(lasts[sensor], sample.time)
   }

@@ -44,11 +44,6 @@ spec fn are_neighbours(log: [Arrival], earlier: Int, later: Int) -> Bool {
     }
 }
 
-proof fn are_neighbours_in(log: [Arrival], times: [Time], position: Int) {
-  require are_sorted_times_of(times, log), 1 <= position < times.size
-  claim are_neighbours(log, times[position - 1], times[position])
-}
-
 proof fn between_neighbours(
   log: [Arrival],
   max_gap: MaxGap?,
@@ -65,6 +60,7 @@ proof fn between_neighbours(
   }
 
   claim if is_reached and not is_short { not has_no_long_silence(log, max_gap, sensor_count) } by {
+    // The stream could reach the first microsecond of the gap, which is too far from the samples.
     prove is_spanned(log, max_gap, sensor_count, earlier + 1)
     prove not is_near_samples(log, max_gap, earlier + 1)
   }

@@ -168,7 +168,6 @@ proof fn crosses_no_long_silence(fuser: Fuser, stream: Stream) {
   require has_no_long_silence(stream.log, stream.max_gap, stream.sensors.size)
   claim stream.crosses_no_long_silence()
 
-  agree_on_certainty(fuser, stream)
   if (stream.frames.first(), stream.frames.last()) is (some(first), some(last)) {
     emitted_tick_is_spanned(fuser, stream, first.tick)
     emitted_tick_is_spanned(fuser, stream, last.tick)
@@ -184,8 +183,6 @@ proof fn emitted_tick_is_spanned(fuser: Fuser, stream: Stream, tick: Int) {
   claim is_spanned(stream.log, stream.max_gap, stream.sensors.size, tick_time(fuser.rate, tick))
 
   agree_on_both_sides(fuser.feeds, stream.log, tick_time(fuser.rate, tick))
-  agree_on_certainty(fuser, stream)
-  prove fuser.max_gap is not none or fuser.is_certain(tick, fuser.clock - 1)
 }
 
 proof fn poses_after_tick(feeds: [Feed], frames: [Frame], revisions: [Revision], next: Frame) {
