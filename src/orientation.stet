@@ -89,7 +89,8 @@ pub proof fn equal_orientations_print_alike(one: Orientation, other: Orientation
 }
 
 fn rounded(part: F64) -> Part {
-  if part == 0.0 { return 0 }  // Whichever its sign.
+  // The prover can't see that from_float gives the same for both signs of zero.
+  if part == 0.0 { return 0 }
   NinePlaces.from_float(part, :half_even) else panic("a unit quaternion's parts are from -1 to 1")
 }
 

@@ -10,8 +10,8 @@ import ./fuser {
 }
 import ./orientation { Pose }
 import ./stream {
-  Stream, count_for, has_both_sides, has_no_long_silence, has_sample, is_spanned, is_current,
-  is_prompt, is_reopened, is_row_in, is_settled, is_signed_in, latest_pose, pose_before,
+  Stream, count_for, has_both_sides, has_no_long_silence, has_sample, is_current, is_prompt,
+  is_reopened, is_row_in, is_settled, is_signed_in, is_spanned, latest_pose, pose_before,
 }
 import ./ticks { Rate, Time, tick_time }
 import ./track { MaxGap, Sample, Track }
