@@ -1,7 +1,5 @@
 import random
-import ./helpers { pick, turned, untidy_line }
-
-const header = "arrival_us,sensor,event_us,w,x,y,z\n"
+import ./helpers { columns, log_header, pick, turned, untidy_line }
 
 fn read_for_a_leg(text: Str) -> List<Arrival> {
   read(text, [Sensor { name: "hip", lateness: 1ms }, Sensor { name: "knee", lateness: 2ms }])
@@ -22,33 +20,32 @@ test "columns are found by name, and spaces and other columns are ignored" {
 
 test "a line of spaces, spaces around quotes and other columns with one name are ignored too" {
   log = each(
-    "{header}7,knee,5,1,0,0,0\n \n",
-    "{header}7, \"knee\" ,5,1,0,0,0\n",
-    "flag,flag,{header}a,b,7,knee,5,1,0,0,0\n",
+    "{log_header}7,knee,5,1,0,0,0\n \n",
+    "{log_header}7, \"knee\" ,5,1,0,0,0\n",
+    "flag,flag,{log_header}a,b,7,knee,5,1,0,0,0\n",
   )
-  expect read_for_a_leg(log) == read_for_a_leg("{header}7,knee,5,1,0,0,0\n")
+  expect read_for_a_leg(log) == read_for_a_leg("{log_header}7,knee,5,1,0,0,0\n")
 }
 
 test "rows are put in order of arrival, and ties keep their order" {
-  arrivals = read_for_a_leg("{header}9,hip,1,1,0,0,0\n5,knee,3,1,0,0,0\n5,hip,2,1,0,0,0\n")
+  arrivals = read_for_a_leg("{log_header}9,hip,1,1,0,0,0\n5,knee,3,1,0,0,0\n5,hip,2,1,0,0,0\n")
   expect arrivals.map(arrival => arrival.sample.time) == [3, 2, 1]
 }
 
 test "a bad row is refused, with its line" {
-  expect complaint("{header}1,hip,1,1,0,0,0\n\n1,toe,1,1,0,0,0\n")
+  expect complaint("{log_header}1,hip,1,1,0,0,0\n\n1,toe,1,1,0,0,0\n")
     == "the sensor toe has no --lateness, on line 4"
-  expect complaint("{header}1,hip,1,{each("0", "nan", "inf")},0,0,0\n")
+  expect complaint("{log_header}1,hip,1,{each("0", "nan", "inf")},0,0,0\n")
     == "a quaternion can't be zero, infinite or NaN, on line 2"
-  expect complaint("{header}1,hip,1.5,1,0,0,0\n") == "event_us: must be a whole number, on line 2"
-  expect complaint("{header}1000000000000000001,hip,1,1,0,0,0\n")
+  expect complaint("{log_header}1,hip,1.5,1,0,0,0\n")
+    == "event_us: must be a whole number, on line 2"
+  expect complaint("{log_header}1000000000000000001,hip,1,1,0,0,0\n")
     == "arrival_us: has to be within 10^18 microseconds of 0, on line 2"
-  expect complaint("{header}1,hip,1,1,0\n")
+  expect complaint("{log_header}1,hip,1,1,0\n")
     == "a row has a different number of cells than the header, on line 2"
   expect complaint("sensor,event_us,w,x,y,z\nhip,1,1,0,0,0\n")
     == "the log has no column named arrival_us"
 }
-
-const columns: List<Text> = ["arrival_us", "sensor", "event_us", "w", "x", "y", "z"]
 
 test "a log needs every column, however many rows it has" {
   // Each bit keeps a column.
@@ -95,11 +92,12 @@ test "a log gives the same arrivals however it's laid out, and a bad row's line"
 
 test "a column that's needed can't be there twice" {
   column = each(columns)
-  expect complaint("{each("", " ")}{column},{header}{each("", "1,1,hip,1,1,0,0,0\n")}") != "none"
+  expect complaint("{each("", " ")}{column},{log_header}{each("", "1,1,hip,1,1,0,0,0\n")}")
+    != "none"
 }
 
 test "a damaged log is read or refused, and never panics" (position: u8, new_byte: u8?) {
-  var log = copy "{header}10,hip,0,1,0,0,0\n25,\"knee\",20,0.5,-0.5,5e-1,.5\n".bytes
+  var log = copy "{log_header}10,hip,0,1,0,0,0\n25,\"knee\",20,0.5,-0.5,5e-1,.5\n".bytes
   index = Int(position) % log.size
   if new_byte is some(byte) { log[index] = byte } else { log.truncate(index) }
   _ = complaint(log.utf8_lossy())
@@ -111,7 +109,7 @@ data Stamps { sensor: Size, arrival: Int, event: Int }
 
 fn log_of(rows: [Stamps]) -> Text {
   lines = rows.map(row => "{row.arrival},{["hip", "knee"][row.sensor]},{row.event},1,0,0,0\n")
-  header + lines.join("")
+  log_header + lines.join("")
 }
 
 // Returns the line at which the log is refused for its clock, or none if it's read.
@@ -191,7 +189,7 @@ const hour = 3_600_000_000
 fn wild_pair(times: [Int], max_gap: MaxGap?) -> (Int, Int)? {
   rows =
     List.filled_by(times.size, line => "{line},{["hip", "knee"][line % 2]},{times[line]},1,0,0,0\n")
-  arrivals = read_for_a_leg(header + rows.join(""))
+  arrivals = read_for_a_leg(log_header + rows.join(""))
   check_event_times(arrivals, max_gap, 2) catch :wild_times(earlier, later, _) {
     return (earlier, later)
   }

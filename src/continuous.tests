@@ -1,7 +1,6 @@
 // Runs the real main with --continuous. The owner worked out the first eight streams.
 import server/scenarios { run_command }
-import ./helpers { expect_stream }
-import ./main
+import ./helpers { expect_stream, with_tool }
 
 test "a sensor that keeps turning keeps its sign" with scenarios {
   log = """
@@ -20,9 +19,7 @@ test "a sensor that keeps turning keeps its sign" with scenarios {
     45000,4,40000,0,hip,-1.000000000,0.000000000,0.000000000,0.000000000
     55000,5,50000,0,hip,-0.600000000,0.000000000,0.000000000,-0.800000000
     """
-  scenarios.run(main.main, autostart: false, () => {
-    _ = expect_stream("--rate 100 -l hip=5ms --continuous", log, stream)
-  })
+  _ = expect_stream("--rate 100 -l hip=5ms --continuous", log, stream)
 }
 
 test "each sensor has its own signs, whichever the log has" with scenarios {
@@ -46,9 +43,7 @@ test "each sensor has its own signs, whichever the log has" with scenarios {
     55000,4,40000,0,hip,-1.000000000,0.000000000,0.000000000,0.000000000
     55000,4,40000,0,knee,0.000000000,1.000000000,0.000000000,0.000000000
     """
-  scenarios.run(main.main, autostart: false, () => {
-    _ = expect_stream("--rate 100 -l hip=5ms -l knee=15ms -c", log, stream)
-  })
+  _ = expect_stream("--rate 100 -l hip=5ms -l knee=15ms -c", log, stream)
 }
 
 test "a pose that's half a turn from the one before has its first nonzero part positive"
@@ -67,9 +62,7 @@ test "a pose that's half a turn from the one before has its first nonzero part p
     35000,3,30000,0,hip,0.000000000,0.600000000,-0.800000000,0.000000000
     45000,4,40000,0,hip,0.000000000,-0.600000000,-0.800000000,0.000000000
     """
-  scenarios.run(main.main, autostart: false, () => {
-    _ = expect_stream("--rate 100 -l hip=5ms -c", log, stream)
-  })
+  _ = expect_stream("--rate 100 -l hip=5ms -c", log, stream)
 }
 
 test "a pose after empty rows follows the last one before them" with scenarios {
@@ -92,9 +85,7 @@ test "a pose after empty rows follows the last one before them" with scenarios {
     45000,4,40000,0,hip,-0.800000000,0.000000000,0.000000000,0.600000000
     45000,4,40000,0,knee,,,,
     """
-  scenarios.run(main.main, autostart: false, () => {
-    _ = expect_stream("--rate 100 -l hip=5ms -l knee=5ms --max-gap 10ms -c", log, stream)
-  })
+  _ = expect_stream("--rate 100 -l hip=5ms -l knee=5ms --max-gap 10ms -c", log, stream)
 }
 
 test "a revised pose follows the tick before" with scenarios {
@@ -113,9 +104,7 @@ test "a revised pose follows the tick before" with scenarios {
     38000,2,20000,1,hip,-0.600000000,0.000000000,0.000000000,0.800000000
     45000,4,40000,0,hip,-1.000000000,0.000000000,0.000000000,0.000000000
     """
-  scenarios.run(main.main, autostart: false, () => {
-    _ = expect_stream("--rate 100 -l hip=5ms -c", log, stream)
-  })
+  _ = expect_stream("--rate 100 -l hip=5ms -c", log, stream)
 }
 
 test "a revision that flips no later pose has just its own row" with scenarios {
@@ -135,9 +124,7 @@ test "a revision that flips no later pose has just its own row" with scenarios {
     38000,1,10000,1,hip,0.600000000,0.000000000,0.000000000,0.800000000
     45000,4,40000,0,hip,-1.000000000,0.000000000,0.000000000,0.000000000
     """
-  scenarios.run(main.main, autostart: false, () => {
-    _ = expect_stream("--rate 100 -l hip=5ms -c", log, stream)
-  })
+  _ = expect_stream("--rate 100 -l hip=5ms -c", log, stream)
 }
 
 test "a tick follows the last row of the tick before, even if its first was empty" with scenarios {
@@ -163,9 +150,7 @@ test "a tick follows the last row of the tick before, even if its first was empt
     35000,3,30000,0,hip,-1.000000000,0.000000000,0.000000000,0.000000000
     35000,3,30000,0,knee,1.000000000,0.000000000,0.000000000,0.000000000
     """
-  scenarios.run(main.main, autostart: false, () => {
-    _ = expect_stream("--rate 100 -l hip=5ms -l knee=5ms --max-gap 10ms -c", log, stream)
-  })
+  _ = expect_stream("--rate 100 -l hip=5ms -l knee=5ms --max-gap 10ms -c", log, stream)
 }
 
 test "without the flag, each pose has its first nonzero part positive" with scenarios {
@@ -185,9 +170,7 @@ test "without the flag, each pose has its first nonzero part positive" with scen
     45000,4,40000,0,hip,1.000000000,0.000000000,0.000000000,0.000000000
     55000,5,50000,0,hip,0.600000000,0.000000000,0.000000000,0.800000000
     """
-  scenarios.run(main.main, autostart: false, () => {
-    _ = expect_stream("--rate 100 -l hip=5ms", log, stream)
-  })
+  _ = expect_stream("--rate 100 -l hip=5ms", log, stream)
 }
 
 test "a late sample that sends a sensor the other way around flips its later poses" with scenarios {
@@ -217,10 +200,8 @@ test "a late sample that sends a sensor the other way around flips its later pos
     39000,2,20000,2,hip,0.600000000,0.000000000,0.000000000,0.800000000
     39000,3,30000,2,hip,0.800000000,0.000000000,0.000000000,0.600000000
     """
-  scenarios.run(main.main, autostart: false, () => {
-    summary = expect_stream("--rate 100 -l hip=5ms -l knee=5ms -c", log, stream)
-    expect summary.starts_with("4 ticks from 0 to 30000 us, and 6 revisions\n")
-  })
+  summary = expect_stream("--rate 100 -l hip=5ms -l knee=5ms -c", log, stream)
+  expect summary.starts_with("4 ticks from 0 to 30000 us, and 6 revisions\n")
 }
 
 test "filling an empty row can flip the poses after the gap, and the rest of it stays empty"
@@ -238,14 +219,12 @@ test "filling an empty row can flip the poses after the gap, and the rest of it 
     37000,1,10000,1,hip,0.600000000,0.000000000,0.000000000,-0.800000000
     37000,3,30000,1,hip,-0.600000000,0.000000000,0.000000000,-0.800000000
     """
-  scenarios.run(main.main, autostart: false, () => {
-    summary = expect_stream("--rate 100 -l hip=5ms -g 10ms -c", log, stream)
-    expect summary.ends_with(", missing at 1 tick\n")
-  })
+  summary = expect_stream("--rate 100 -l hip=5ms -g 10ms -c", log, stream)
+  expect summary.ends_with(", missing at 1 tick\n")
 }
 
 test "the help describes the flag" with scenarios {
-  scenarios.run(main.main, autostart: false, () => {
+  with_tool(() => {
     line =
       run_command("--help").stdout.lines().first_where(line => line.contains("-c, --continuous"))
     expect line is some(found) and found.ends_with("from jumping to their negatives")

@@ -1,7 +1,6 @@
 // Runs the real main with --max-gap, on logs whose streams the owner worked out.
-import server/scenarios { CommandResult, read_file, run_command }
-import ./helpers { expect_stream }
-import ./main
+import server/scenarios { run_command }
+import ./helpers { expect_stream, log_header, with_tool }
 import ./pose_stream
 import ./ticks
 
@@ -28,10 +27,8 @@ test "the stream carries on after a sensor dies" with scenarios {
     65000,5,50000,0,hip,0.600000000,0.000000000,0.000000000,0.800000000
     65000,5,50000,0,knee,,,,
     """
-  scenarios.run(main.main, autostart: false, () => {
-    summary = expect_stream("--rate 100 -l hip=5ms -l knee=15ms --max-gap 30ms", log, stream)
-    expect summary.ends_with(", missing at 4 ticks\n")
-  })
+  summary = expect_stream("--rate 100 -l hip=5ms -l knee=15ms --max-gap 30ms", log, stream)
+  expect summary.ends_with(", missing at 4 ticks\n")
 }
 
 test "a gap is bridged up to the limit, and not a microsecond more" with scenarios {
@@ -49,10 +46,8 @@ test "a gap is bridged up to the limit, and not a microsecond more" with scenari
     45000,4,40000,0,hip,,,,
     55000,5,50000,0,hip,0.000000000,0.000000000,0.000000000,1.000000000
     """
-  scenarios.run(main.main, autostart: false, () => {
-    summary = expect_stream("--rate 100 -l hip=5ms -g 20ms", log, stream)
-    expect summary.ends_with(", missing at 2 ticks\n")
-  })
+  summary = expect_stream("--rate 100 -l hip=5ms -g 20ms", log, stream)
+  expect summary.ends_with(", missing at 2 ticks\n")
 }
 
 test "a sensor that starts late, or never, is missing" with scenarios {
@@ -74,11 +69,9 @@ test "a sensor that starts late, or never, is missing" with scenarios {
     50000,3,30000,0,knee,0.600000000,0.800000000,0.000000000,0.000000000
     50000,3,30000,0,toe,,,,
     """
-  scenarios.run(main.main, autostart: false, () => {
-    summary =
-      expect_stream("--rate 100 -l hip=5ms -l knee=15ms -l toe=1ms --max-gap 20ms", log, stream)
-    expect summary.ends_with("toe: no samples, missing at 3 ticks\n")
-  })
+  summary =
+    expect_stream("--rate 100 -l hip=5ms -l knee=15ms -l toe=1ms --max-gap 20ms", log, stream)
+  expect summary.ends_with("toe: no samples, missing at 3 ticks\n")
 }
 
 test "a backlog fills the empty rows as it closes the gap" with scenarios {
@@ -101,10 +94,8 @@ test "a backlog fills the empty rows as it closes the gap" with scenarios {
     62000,3,30000,1,hip,0.707106781,0.000000000,0.000000000,0.707106781
     62000,4,40000,1,hip,0.443628770,0.000000000,0.000000000,0.896210642
     """
-  scenarios.run(main.main, autostart: false, () => {
-    summary = expect_stream("--rate 100 -l hip=5ms --max-gap 15ms", log, stream)
-    expect summary.ends_with(", missing at 0 ticks\n")
-  })
+  summary = expect_stream("--rate 100 -l hip=5ms --max-gap 15ms", log, stream)
+  expect summary.ends_with(", missing at 0 ticks\n")
 }
 
 test "after a late sample, one that's on time can revise a tick" with scenarios {
@@ -133,10 +124,8 @@ test "after a late sample, one that's on time can revise a tick" with scenarios 
     45000,4,40000,0,hip,1.000000000,0.000000000,0.000000000,0.000000000
     45000,4,40000,0,knee,0.800000000,0.000000000,0.000000000,0.600000000
     """
-  scenarios.run(main.main, autostart: false, () => {
-    summary = expect_stream("--rate 100 -l hip=5ms -l knee=5ms --max-gap 20ms", log, stream)
-    expect summary.ends_with(", missing at 2 ticks\n")
-  })
+  summary = expect_stream("--rate 100 -l hip=5ms -l knee=5ms --max-gap 20ms", log, stream)
+  expect summary.ends_with(", missing at 2 ticks\n")
 }
 
 test "with a gap of zero, only a sample on the tick gives a pose" with scenarios {
@@ -158,9 +147,7 @@ test "with a gap of zero, only a sample on the tick gives a pose" with scenarios
     55000,4,40000,0,hip,0.800000000,0.000000000,0.000000000,0.600000000
     55000,4,40000,0,knee,,,,
     """
-  scenarios.run(main.main, autostart: false, () => {
-    _ = expect_stream("--rate 100 -l hip=5ms -l knee=15ms --max-gap 0ms", log, stream)
-  })
+  _ = expect_stream("--rate 100 -l hip=5ms -l knee=15ms --max-gap 0ms", log, stream)
 }
 
 test "a rig that's silent for exactly an hour catches up" with scenarios {
@@ -174,38 +161,13 @@ test "a rig that's silent for exactly an hour catches up" with scenarios {
     3600001000,2,2000000000,0,hip,,,,
     3600001000,3,3000000000,0,hip,,,,
     """
-  scenarios.run(main.main, autostart: false, () => {
-    summary = expect_stream("--rate 0.001 -l hip=5ms --max-gap 1ms", log, stream)
-    expect summary.ends_with(", missing at 3 ticks\n")
-  })
-}
-
-test "a sample from before a tracker's clock was set refuses the log" with scenarios {
-  log = """
-    arrival_us,sensor,event_us,w,x,y,z
-    1800000000001000,knee,0,1,0,0,0
-    1800000000002000,hip,1800000000000000,1,0,0,0
-    1800000000022000,hip,1800000000020000,0.8,0,0,0.6
-    1800000000023000,knee,1800000000020000,0.6,0.8,0,0
-    """
-  scenarios.run(main.main, autostart: false, () => {
-    command = "- --rate 60 -l hip=5ms -l knee=15ms"
-    outputs = each("", " --out poses --timeline t.svg")
-    expect run_command("{command} --max-gap 100ms{outputs}", input: log) == CommandResult {
-      exit_code: 1,
-      stderr: "posefuse: the event times 0 and 1800000000000000 are more than an hour and more than --max-gap apart, with none between them\n",
-    }
-
-    expect read_file("poses") is none and read_file("t.svg") is none
-
-    // Without the option, the stream doesn't reach a time that only the knee has.
-    expect run_command(command, input: log).exit_code == 0
-  })
+  summary = expect_stream("--rate 0.001 -l hip=5ms --max-gap 1ms", log, stream)
+  expect summary.ends_with(", missing at 3 ticks\n")
 }
 
 test "a stream with no ticks has nobody missing" with scenarios {
-  scenarios.run(main.main, autostart: false, () => {
-    log = "arrival_us,sensor,event_us,w,x,y,z\n{each("", "1,hip,1,1,0,0,0\n")}"
+  with_tool(() => {
+    log = "{log_header}{each("", "1,hip,1,1,0,0,0\n")}"
     result = run_command("- -r 60 -l hip=5ms -l toe=5ms -g 1s --timeline t.svg", input: log)
     expect result.exit_code == 0 and result.stdout == pose_stream.header
     expect result.stderr.starts_with("No tick has a sample on both sides\n")
@@ -214,9 +176,9 @@ test "a stream with no ticks has nobody missing" with scenarios {
 }
 
 test "the longest gap and lateness add up without overflow, at the ends of time" with scenarios {
-  scenarios.run(main.main, autostart: false, () => {
+  with_tool(() => {
     (time, at) = (each(-ticks.max_time, ticks.max_time - 1), each(-ticks.max_time, ticks.max_time))
-    log = "arrival_us,sensor,event_us,w,x,y,z\n{at},a,{time},1,0,0,0\n{at},b,{time + 1},1,0,0,0\n"
+    log = "{log_header}{at},a,{time},1,0,0,0\n{at},b,{time + 1},1,0,0,0\n"
     options = "-r 1000000 -l a=320000000h -l b=0s -g 320000000h --timeline t.svg"
     result = run_command("- {options}", input: log)
     expect result.exit_code == 0 and result.stderr.count(", missing at 1 tick\n") == 2
@@ -246,7 +208,5 @@ test "a sensor at rest fills its empty rows, and is revised only when it moves" 
     52000,3,30000,2,base,0.672882973,0.000000000,0.000000000,0.739748947
     53000,3,30000,3,base,0.800000000,0.000000000,0.000000000,0.600000000
     """
-  scenarios.run(main.main, autostart: false, () => {
-    _ = expect_stream("--rate 100 -l base=5ms --max-gap 20ms", log, stream)
-  })
+  _ = expect_stream("--rate 100 -l base=5ms --max-gap 20ms", log, stream)
 }

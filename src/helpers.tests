@@ -1,7 +1,15 @@
+// What the other test files share.
 import random
-import server/scenarios { run_command }
+import server/scenarios { CommandResult, run_command }
+import ./main
 import ./orientation { Orientation, Pose }
 import ./pose_stream
+
+// These are spelled apart from the reader's own, so that a slip there shows.
+pub const columns: List<Text> = ["arrival_us", "sensor", "event_us", "w", "x", "y", "z"]
+pub const log_header: Text = columns.join(",") + "\n"
+
+pub const small_log: Str = embed "../examples/small.csv"
 
 // Returns a rotation about the z axis.
 pub fn turned(degrees: F64) -> Orientation {
@@ -21,9 +29,25 @@ pub fn tooltips(svg: Str) -> List<Text> {
   svg.lines().filter_map(line => "{(try line.cut_text("<title>").1).cut('<').0}")
 }
 
-// Runs the command on these rows of a log, and returns the summary.
+// Runs `scene` on a simulated machine that has the real main, and `small_log` in the file "log".
+pub fn with_tool(scene: fn()) {
+  scenarios.run(main.main, autostart: false, files: [("log", small_log)], scene)
+}
+
+pub fn refusal(exit_code: u8, message: Str) -> CommandResult {
+  CommandResult { exit_code, stderr: "posefuse: {message}\n" }
+}
+
+// Runs the command on these rows of a log, on a machine of its own.
+pub fn run_on_rows(options: Str, rows: Str) -> CommandResult {
+  var result = CommandResult {}
+  with_tool(() => result = run_command("- {options}", input: "{log_header}{rows}\n"))
+  result
+}
+
+// Checks that these rows of a log give these rows of a stream, and returns the summary.
 pub fn expect_stream(options: Str, log: Str, stream: Str) -> Text {
-  result = run_command("- {options}", input: "arrival_us,sensor,event_us,w,x,y,z\n{log}\n")
+  result = run_on_rows(options, log)
   expect result.exit_code == 0 and result.stdout == "{pose_stream.header}{stream}\n"
   result.stderr
 }

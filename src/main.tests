@@ -3,9 +3,8 @@ import file_details
 import random
 import system { FakeDisk }
 import server/scenarios { CommandResult, read_file, read_file_bytes, run_command, write_file }
-import ./helpers { pick, tooltips, untidy_line }
+import ./helpers { columns, log_header, pick, refusal, small_log, tooltips, untidy_line, with_tool }
 
-const small_log: Str = embed "../examples/small.csv"
 const small_options = "--rate 100 --lateness hip=5ms --lateness knee=15ms"
 
 const small_stream = """
@@ -27,14 +26,6 @@ const small_summary = """
 
   """
 
-fn with_tool(scene: fn()) {
-  scenarios.run(main, autostart: false, files: [("log", small_log)], scene)
-}
-
-fn refusal(exit_code: u8, message: Str) -> CommandResult {
-  CommandResult { exit_code, stderr: "posefuse: {message}\n" }
-}
-
 test "a log from a file or standard input gives a stream that's printed or saved" with scenarios {
   with_tool(() => {
     printed = CommandResult { stdout: small_stream, stderr: small_summary }
@@ -49,7 +40,7 @@ const cut_warning = "warning: the last row has no line ending, and may be cut sh
 
 test "a log that's cut inside its last number is used, with a warning" with scenarios {
   with_tool(() => {
-    log = "arrival_us,sensor,event_us,w,x,y,z\n1000,hip,0,1,0,0,0\n11000,hip,10000,0.8,0,0,0."
+    log = "{log_header}1000,hip,0,1,0,0,0\n11000,hip,10000,0.8,0,0,0."
     stream = """
       5000,0,0,0,hip,1.000000000,0.000000000,0.000000000,0.000000000
       15000,1,10000,0,hip,1.000000000,0.000000000,0.000000000,0.000000000
@@ -68,13 +59,7 @@ test "a log that's cut inside its last number is used, with a warning" with scen
 test "wherever a log is cut, it's refused or warned of, unless its rows are all whole"
     with scenarios {
   ending = each("\n", "\r\n")
-  lines = [
-    "arrival_us,sensor,event_us,w,x,y,z",
-    "0,hip,0,1,0,0,0",
-    " ",
-    "9,hip,9,0.8,0,0,0.625 ",
-    "\t",
-  ]
+  lines = [log_header.trim_end(), "0,hip,0,1,0,0,0", " ", "9,hip,9,0.8,0,0,0.625 ", "\t"]
   with_tool(() => {
     var whole_lines = ""
     for position, line in lines {
@@ -147,10 +132,7 @@ test "there's a timeline for no ticks, one tick, or ticks at the ends of time" w
     expect tooltips(timeline_of("log {small_options} -l toe=1ms")) == []
 
     time = each(-ticks.max_time, 0, ticks.max_time)
-    write_file(
-      "log",
-      "arrival_us,sensor,event_us,w,x,y,z\n{each(-ticks.max_time, ticks.max_time)},<a>,{time},1,0,0,0\n",
-    )
+    write_file("log", "{log_header}{each(-ticks.max_time, ticks.max_time)},<a>,{time},1,0,0,0\n")
     svg = timeline_of("log -r {each("0.000001", "1000000")} -l <a>={each("0s", "300000000h")}")
     expect tooltips(svg).size == 1
       and svg.contains("waiting for &lt;a&gt;")
@@ -160,7 +142,7 @@ test "there's a timeline for no ticks, one tick, or ticks at the ends of time" w
 
 test "a sensor's name is quoted if it needs to be" with scenarios {
   with_tool(() => {
-    write_file("log", "arrival_us,sensor,event_us,w,x,y,z\n0,\"a,b\",0,0,-1,0,0\n")
+    write_file("log", "{log_header}0,\"a,b\",0,0,-1,0,0\n")
     expect run_command("log -r 1 -l a,b=0s").stdout
       == pose_stream.header + "0,0,0,0,\"a,b\",0.000000000,1.000000000,0.000000000,0.000000000\n"
   })
@@ -244,7 +226,7 @@ test "the log is never overwritten" with scenarios {
 
 test "nor is a log that's piped in, which can still be read afterward" with scenarios {
   with_tool(() => {
-    log = "arrival_us,sensor,event_us,w,x,y,z\n2000,hip,0,1,0,0,0\n22000,hip,20000,0.8,0,0,0.6\n"
+    log = "{log_header}2000,hip,0,1,0,0,0\n22000,hip,20000,0.8,0,0,0.6\n"
     write_file("log.csv", log)
     expect run_command("- --rate 100 -l hip=5ms --out log.csv", input: log)
       == refusal(2, "--out would overwrite a log")
@@ -258,8 +240,6 @@ test "nor is a log that's piped in, which can still be read afterward" with scen
     expect result.exit_code == 0 and result.stdout == "{pose_stream.header}{stream}\n"
   })
 }
-
-const columns: List<Text> = ["arrival_us", "sensor", "event_us", "w", "x", "y", "z"]
 
 // Has these columns among others, in any order and any layout that a log may have.
 fn untidy_header(edit rng: random.Rng, names: [Text]) -> Text {
@@ -334,8 +314,8 @@ test "a header is found however long it is, and wherever the reads split it"
   for edge in [4096, 12_288, usual_header_bytes, 126_976, 131_072] {
     for size in edge - 40..edge + 2 {
       padding = " ".repeat(size)
-      io.save("log", "{padding}arrival_us,sensor,event_us,w,x,y,z\n{padding}{padding}")
-      io.save("other", "{padding}arrival_us,sensor,event_us,w,x,y,zone\n")
+      io.save("log", "{padding}{log_header}{padding}{padding}")
+      io.save("other", padding + log_header.replace("z", "zone"))
       expect holds_log("log") and not holds_log("other")
     }
   }

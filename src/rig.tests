@@ -3,8 +3,7 @@
 // 0, and the rates are uneven.
 import random
 import server/scenarios { read_file, run_command }
-import ./helpers { tooltips }
-import ./main
+import ./helpers { log_header, tooltips, with_tool }
 import ./summary { milliseconds }
 
 // The parts are w, x, y and z.
@@ -205,7 +204,7 @@ fn Rig.log(self) -> Text {
       quaternion: [w, x, y, z],
     } => "{arrival},s{sensor},{event},{w},{x},{y},{z}\n"
   )
-  "arrival_us,sensor,event_us,w,x,y,z\n" + lines.join("")
+  log_header + lines.join("")
 }
 
 fn Rig.options(self) -> Text {
@@ -377,11 +376,11 @@ test "a rig's stream matches the model" (seed: u32) with scenarios {
   microhertz = rng.choice(rates) else panic("there are rates")
   origin = rng.choice(origins) else panic("there are origins")
   rig = generated_rig(edit rng, microhertz, origin)
-  scenarios.run(main.main, autostart: false, () => { _ = rig.expect_same_as_model() })
+  with_tool(() => { _ = rig.expect_same_as_model() })
 }
 
 test "so it does at each rate on each clock, with plenty of revisions" with scenarios {
-  scenarios.run(main.main, autostart: false, () => {
+  with_tool(() => {
     var rng = random.new(5), revisions = 0
     for microhertz in rates {
       for origin in origins {
@@ -412,7 +411,7 @@ test "with a longest gap, a rig's stream matches the model" (seed: u32) with sce
   microhertz = rng.choice(rates) else panic("there are rates")
   origin = rng.choice(origins) else panic("there are origins")
   rig = generated_rig(edit rng, microhertz, origin).with_max_gap(edit rng)
-  scenarios.run(main.main, autostart: false, () => { _ = rig.expect_same_as_model() })
+  with_tool(() => { _ = rig.expect_same_as_model() })
 }
 
 test "with continuous signs, a rig's stream matches the model" (seed: u32) with scenarios {
@@ -420,7 +419,7 @@ test "with continuous signs, a rig's stream matches the model" (seed: u32) with 
   microhertz = rng.choice(rates) else panic("there are rates")
   origin = rng.choice(origins) else panic("there are origins")
   rig = Rig { ..generated_rig(edit rng, microhertz, origin), is_continuous: true }
-  scenarios.run(main.main, autostart: false, () => {
+  with_tool(() => {
     _ = rig.expect_same_as_model()
     _ = rig.with_max_gap(edit rng).expect_same_as_model()
   })
@@ -428,7 +427,7 @@ test "with continuous signs, a rig's stream matches the model" (seed: u32) with 
 
 test "so it does with plenty of revisions that only flip a sign" with scenarios {
   has_max_gap = each(false, true)
-  scenarios.run(main.main, autostart: false, () => {
+  with_tool(() => {
     var rng = random.new(5), flips = 0
     for _ in 0..30 {
       var rig = generated_rig(edit rng, 29_970_000, -100_000)

@@ -1,6 +1,5 @@
 import server/scenarios { read_file, run_command }
-import ./helpers { tooltips }
-import ./main
+import ./helpers { log_header, tooltips, with_tool }
 
 expect [0, 10, 11, 21, 51, 1_450_000].map(span => round_step(span, 10)) == [1, 1, 2, 5, 10, 200_000]
 
@@ -60,7 +59,7 @@ fn expect_bars(panel: Str, unit: Int, bars: [(Int, Int, Text)]) {
 test "a bar that's read against the scales and the key gives its tick's wait" with scenarios {
   // There's a tick every 10 units, and a unit is a millisecond or a second.
   (unit, rate) = each((1000, "100"), (1_000_000, "0.1"))
-  var log = "arrival_us,sensor,event_us,w,x,y,z\n"
+  var log = log_header
   for (at, sensor, time, x) in [
     (100, "hip", 100, 0),
     (100, "knee", 100, 0),
@@ -71,7 +70,7 @@ test "a bar that's read against the scales and the key gives its tick's wait" wi
     log.add("{at * unit},{sensor},{time * unit},1,{x},0,0\n")
   }
 
-  scenarios.run(main.main, autostart: false, () => {
+  with_tool(() => {
     options = "-r {rate} -l hip={5 * unit}us -l knee={15 * unit}us --timeline t.svg"
     expect run_command("- {options}", input: log).exit_code == 0
     svg = read_file("t.svg") else panic("the timeline was saved")
@@ -90,7 +89,7 @@ test "a bar that's read against the scales and the key gives its tick's wait" wi
 
 // Returns the panel of samples for a hip and a knee at 100 Hz. The knee skips the given ticks.
 fn lanes_with_dropouts(tick_count: Int, skipped: [Int]) -> Text {
-  var log = "arrival_us,sensor,event_us,w,x,y,z\n"
+  var log = log_header
   for tick in 0..tick_count {
     for sensor in ["knee", "hip"] {
       if sensor == "hip" or not skipped.has(tick) {
@@ -107,7 +106,7 @@ fn lanes_with_dropouts(tick_count: Int, skipped: [Int]) -> Text {
 
 test "missing ticks are marked under their sensor's lane, at their times and as the key shows"
     with scenarios {
-  scenarios.run(main.main, autostart: false, () => {
+  with_tool(() => {
     lanes = lanes_with_dropouts(11, [2, 3, 4, 8])
     expect tooltips(lanes) == ["knee: missing at 3 ticks from 2 to 4", "knee: missing at tick 8"]
     [key, long, short] = lanes.lines().filter(line => line.starts_with("<rect"))
@@ -127,7 +126,7 @@ test "missing ticks are marked under their sensor's lane, at their times and as 
 
 test "one missing tick in a long take can be seen, and marks that would touch are merged"
     with scenarios {
-  scenarios.run(main.main, autostart: false, () => {
+  with_tool(() => {
     lanes = lanes_with_dropouts(3000, [700, 2000, 2002, 2005, 2006])
     expect tooltips(lanes)
       == ["knee: missing at tick 700", "knee: missing at 4 ticks from 2000 to 2006"]
