@@ -1,4 +1,4 @@
-// Runs the real main on the owner's logs from clocks that restart, wrap or haven't been set.
+// Runs the real main on logs from clocks that restart, wrap or haven't been set.
 import server/scenarios { read_file, run_command }
 import ./helpers { expect_stream, log_header, refusal, run_on_rows, with_tool }
 

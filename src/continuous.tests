@@ -1,4 +1,4 @@
-// Runs the real main with --continuous. The owner worked out the first eight streams.
+// Runs the real main with --continuous.
 import server/scenarios { run_command }
 import ./helpers { expect_stream, with_tool }
 

@@ -37,7 +37,7 @@ test "a revision that goes the other way around flips every later pose" {
   expect curve.append(8, wound(150)) == wound(-210)
 }
 
-test "so can a pose for a tick that had none, even if it's the first" {
+test "a pose for a tick that had none can flip the later ones, even if it's the first" {
   var curve = curve_of([(5, -170), (6, -160)])
   expect curve.turn(1, [170]) == points([(1, 170), (5, 190), (6, 200)])
 }

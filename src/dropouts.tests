@@ -1,4 +1,4 @@
-// Runs the real main with --max-gap, on logs whose streams the owner worked out.
+// Runs the real main with --max-gap.
 import server/scenarios { run_command }
 import ./helpers { expect_stream, log_header, with_tool }
 import ./pose_stream

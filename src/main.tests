@@ -224,7 +224,7 @@ test "the log is never overwritten" with scenarios {
   })
 }
 
-test "nor is a log that's piped in, which can still be read afterward" with scenarios {
+test "a log that's piped in is never overwritten, and can still be read afterward" with scenarios {
   with_tool(() => {
     log = "{log_header}2000,hip,0,1,0,0,0\n22000,hip,20000,0.8,0,0,0.6\n"
     write_file("log.csv", log)
@@ -274,7 +274,7 @@ test "no log is replaced, whichever is read and whatever follows its header" (se
   })
 }
 
-test "any other file is replaced" (seed: u32) with scenarios {
+test "an output that doesn't hold a log is replaced" (seed: u32) with scenarios {
   var rng = random.new(seed)
   lacking = rng.below(columns.size)
   other = match rng.below(5) {

@@ -44,7 +44,7 @@ test "interpolation takes the shorter way at an even speed" (a: [i8; 4], b: [i8;
   expect_shortest_path(from, to, F64(step) / 255.0)
 }
 
-test "so it does for a tiny turn, and for nearly half a turn" {
+test "interpolation takes the shorter way for a tiny turn, and for nearly half a turn" {
   degrees = each(1e-12, 1e-6, 0.01, 1.0, 3.0, 179.999, 180.001, 359.999999)
   expect_shortest_path(turned(20.0), turned(20.0 + degrees), 0.3)
 }

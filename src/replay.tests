@@ -255,7 +255,7 @@ test "the stream matches the model" (
 }
 
 // Generated lists are mostly too short for three sensors to get as far as a revision.
-test "so it does on busy logs" {
+test "the stream matches the model on busy logs" {
   has_max_gap = each(false, true)
   var rng = random.new(7), revisions = 0
   for round in 0..100 {
@@ -274,7 +274,7 @@ test "so it does on busy logs" {
   expect revisions > 500
 }
 
-test "so it does for sensors that are mostly at rest" (seed: u32) {
+test "the stream matches the model for sensors that are mostly at rest" (seed: u32) {
   var rng = random.new(seed)
   log = List.filled_by(30, _ => Sent {
     sensor: 0,

@@ -371,15 +371,20 @@ const origins = [
   1_800_000_000_000_000, -100_000, -1_000_000_000_000_000_000, 999_900_000_000_000_000,
 ]
 
-test "a rig's stream matches the model" (seed: u32) with scenarios {
-  var rng = random.new(seed)
+fn any_rig(edit rng: random.Rng) -> Rig {
   microhertz = rng.choice(rates) else panic("there are rates")
   origin = rng.choice(origins) else panic("there are origins")
-  rig = generated_rig(edit rng, microhertz, origin)
+  generated_rig(edit rng, microhertz, origin)
+}
+
+test "a rig's stream matches the model" (seed: u32) with scenarios {
+  var rng = random.new(seed)
+  rig = any_rig(edit rng)
   with_tool(() => { _ = rig.expect_same_as_model() })
 }
 
-test "so it does at each rate on each clock, with plenty of revisions" with scenarios {
+test "a rig's stream matches the model at each rate on each clock, with plenty of revisions"
+    with scenarios {
   with_tool(() => {
     var rng = random.new(5), revisions = 0
     for microhertz in rates {
@@ -408,24 +413,20 @@ fn Rig.with_max_gap(self, edit rng: random.Rng) -> Rig {
 
 test "with a longest gap, a rig's stream matches the model" (seed: u32) with scenarios {
   var rng = random.new(seed)
-  microhertz = rng.choice(rates) else panic("there are rates")
-  origin = rng.choice(origins) else panic("there are origins")
-  rig = generated_rig(edit rng, microhertz, origin).with_max_gap(edit rng)
+  rig = any_rig(edit rng).with_max_gap(edit rng)
   with_tool(() => { _ = rig.expect_same_as_model() })
 }
 
 test "with continuous signs, a rig's stream matches the model" (seed: u32) with scenarios {
   var rng = random.new(seed)
-  microhertz = rng.choice(rates) else panic("there are rates")
-  origin = rng.choice(origins) else panic("there are origins")
-  rig = Rig { ..generated_rig(edit rng, microhertz, origin), is_continuous: true }
+  rig = Rig { ..any_rig(edit rng), is_continuous: true }
   with_tool(() => {
     _ = rig.expect_same_as_model()
     _ = rig.with_max_gap(edit rng).expect_same_as_model()
   })
 }
 
-test "so it does with plenty of revisions that only flip a sign" with scenarios {
+test "a rig's stream matches the model when plenty of revisions only flip a sign" with scenarios {
   has_max_gap = each(false, true)
   with_tool(() => {
     var rng = random.new(5), flips = 0
