@@ -116,3 +116,13 @@ test "with a longest gap, a sample from before a tracker's clock was set refuses
   // Without the option, the stream doesn't reach a time that only the knee has.
   expect run_on_rows(options, log).exit_code == 0
 }
+
+test "a log with a long silence and a bad row is refused for the row" with scenarios {
+  log = """
+    1000,hip,0,1,0,0,0
+    7200001000,hip,7200000000,1,0,0,0
+
+    7200011000,hip,7200010000,0,0,0,0
+    """
+  expect_bad_log("-r 100 -l hip=5ms", log, "a quaternion can't be zero, infinite or NaN, on line 5")
+}

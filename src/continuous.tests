@@ -223,6 +223,29 @@ test "filling an empty row can flip the poses after the gap, and the rest of it 
   expect summary.ends_with(", missing at 1 tick\n")
 }
 
+test "a flip crosses the empty rows, and the ticks that come after follow it" with scenarios {
+  log = """
+    1000,hip,0,1,0,0,0
+    31000,hip,30000,0.6,0,0,0.8
+    41000,hip,40000,0.8,0,0,0.6
+    47000,hip,10000,0.6,0,0,-0.8
+    51000,hip,50000,1,0,0,0
+    """
+  stream = """
+    5000,0,0,0,hip,1.000000000,0.000000000,0.000000000,0.000000000
+    31000,1,10000,0,hip,,,,
+    31000,2,20000,0,hip,,,,
+    35000,3,30000,0,hip,0.600000000,0.000000000,0.000000000,0.800000000
+    45000,4,40000,0,hip,0.800000000,0.000000000,0.000000000,0.600000000
+    47000,1,10000,1,hip,0.600000000,0.000000000,0.000000000,-0.800000000
+    47000,3,30000,1,hip,-0.600000000,0.000000000,0.000000000,-0.800000000
+    47000,4,40000,1,hip,-0.800000000,0.000000000,0.000000000,-0.600000000
+    55000,5,50000,0,hip,-1.000000000,0.000000000,0.000000000,0.000000000
+    """
+  summary = expect_stream("-r 100 -l hip=5ms -g 10ms -c", log, stream)
+  expect summary.contains("and 3 revisions")
+}
+
 test "the help describes the flag" with scenarios {
   with_tool(() => {
     line =

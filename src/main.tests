@@ -3,7 +3,10 @@ import file_details
 import random
 import system { FakeDisk }
 import server/scenarios { CommandResult, read_file, read_file_bytes, run_command, write_file }
-import ./helpers { columns, log_header, pick, refusal, small_log, tooltips, untidy_line, with_tool }
+import ./helpers {
+  columns, expect_stream, log_header, pick, refusal, run_on_rows, small_log, tooltips, untidy_line,
+  with_tool,
+}
 
 const small_options = "--rate 100 --lateness hip=5ms --lateness knee=15ms"
 
@@ -34,6 +37,61 @@ test "a log from a file or standard input gives a stream that's printed or saved
     expect run_command("log {small_options} --out poses") == CommandResult { ..printed, stdout: "" }
     expect read_file("poses") == small_stream
   })
+}
+
+test "a log may have a byte order mark, CRLF, quotes and other columns, in any order"
+    with scenarios {
+  with_tool(() => {
+    lines = [
+      "\u{feff}x, y, z, w, battery, sensor, event_us, arrival_us",
+      `0, 0, -6, -8, 79%, "arm, left", 20000, 22000`,
+      "",
+      `0,0,0,2,80%,"arm, left",0,2000`,
+    ]
+    stream = """
+      5000,0,0,0,"arm, left",1.000000000,0.000000000,0.000000000,0.000000000
+      25000,1,10000,0,"arm, left",0.948683298,0.000000000,0.000000000,0.316227766
+      25000,2,20000,0,"arm, left",0.800000000,0.000000000,0.000000000,0.600000000
+      """
+    write_file("take.csv", lines.join("\r\n") + "\r\n")
+    result = run_command("take.csv -r 100 -l 'arm, left=5ms'")
+    expect result.exit_code == 0 and result.stdout == "{pose_stream.header}{stream}\n"
+    expect result.stderr.starts_with("3 ticks from 0 to 20000 us, and 0 revisions\n")
+  })
+}
+
+test "ticks at a video rate are rounded down on both sides of 0" with scenarios {
+  log = """
+    -69000,hip,-70000,1,0,0,0
+    41000,hip,40000,-0.5,-0.5,0.5,-0.5
+    """
+  stream = """
+    45000,-2,-66734,0,hip,0.999516675,0.017948225,-0.017948225,0.017948225
+    45000,-1,-33367,0,hip,0.939802192,0.197291527,-0.197291527,0.197291527
+    45000,0,0,0,hip,0.786053095,0.356894257,-0.356894257,0.356894257
+    45000,1,33366,0,hip,0.553661120,0.480783862,-0.480783862,0.480783862
+    """
+  summary = expect_stream("-r 29.97 -l hip=5ms", log, stream)
+  expect summary.contains("4 ticks from -66734 to 33366 us")
+}
+
+test "a later sample corrects one with its event time, and the stream's start doesn't move"
+    with scenarios {
+  log = """
+    11000,hip,10000,1,0,0,0
+    25000,hip,20000,0.6,0,0,0.8
+    25000,hip,20000,0.8,0,0,0.6
+    30000,hip,0,0.6,0.8,0,0
+    31000,hip,20000,-0.8,0,0,-0.6
+    32000,hip,10000,0.6,0,0.8,0
+    """
+  stream = """
+    15000,1,10000,0,hip,1.000000000,0.000000000,0.000000000,0.000000000
+    25000,2,20000,0,hip,0.800000000,0.000000000,0.000000000,0.600000000
+    32000,1,10000,1,hip,0.600000000,0.000000000,0.800000000,0.000000000
+    """
+  summary = expect_stream("-r 100 -l hip=5ms", log, stream)
+  expect summary.contains("6 samples from 0 to 20000 us, 3 late (promised 5 ms, slowest 30 ms)")
 }
 
 const cut_warning = "warning: the last row has no line ending, and may be cut short\n"
@@ -92,6 +150,11 @@ test "a sensor with no samples holds up every tick, and the summary shows it" wi
     expect result.stderr.starts_with("No tick has a sample of every sensor on both sides\n")
     expect result.stderr.ends_with("\ntoe: no samples\n")
   })
+
+  lone =
+    run_on_rows("-r 100 -l hip=5ms -l toe=5ms", "1000,hip,0,1,0,0,0\n11000,hip,10000,0.8,0,0,0.6")
+  expect lone.exit_code == 0 and lone.stdout == pose_stream.header
+  expect lone.stderr.starts_with("No tick has a sample of every sensor on both sides\n")
 }
 
 fn timeline_of(arguments: Str) -> Text {
@@ -199,6 +262,10 @@ test "a file that can't be read or written is reported" with scenarios {
     expect run_command("gone {small_options}") == refusal(2, "\"gone\": no such file or folder")
     expect run_command("log {small_options} --out gone/poses")
       == refusal(3, "can't write the pose stream: \"gone/poses\": no such file or folder")
+    expect run_command(
+      "- -r 100 -l hip=5ms --out gone/poses.csv",
+      input: "{log_header}1000,hip,0,1,0,0,0\n",
+    ) == refusal(3, "can't write the pose stream: \"gone/poses.csv\": no such file or folder")
   })
 }
 
@@ -238,6 +305,15 @@ test "a log that's piped in is never overwritten, and can still be read afterwar
       """
     result = run_command("log.csv --rate 100 -l hip=5ms")
     expect result.exit_code == 0 and result.stdout == "{pose_stream.header}{stream}\n"
+  })
+}
+
+test "the timeline doesn't replace an untidy header that has no good row after it" with scenarios {
+  with_tool(() => {
+    write_file("take1.csv", "note,\"z\", y, x, w,event_us,sensor,arrival_us\r\nnot a row")
+    log = "{log_header}1000,hip,0,1,0,0,0\n"
+    expect run_command("- -r 100 -l hip=5ms --timeline take1.csv", input: log)
+      == refusal(2, "--timeline would overwrite a log")
   })
 }
 
