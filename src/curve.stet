@@ -46,7 +46,7 @@ pub fn Curve.append(edit self, tick: Int, pose: Pose) -> Pose {
   claim result.standard() == pose.standard() and @at(tick) == result
   claim every other: Int { other == tick or @at(other) == (old self).at(other) }
 
-  signed = pose.following(last_before(@poses, tick))
+  signed = pose.following(last_pose_before(@poses, tick))
   _ = @poses.put(tick, signed)
   proof no_jump_after_put(old @poses, @poses, tick, tick, signed)
   signed
@@ -71,7 +71,7 @@ pub fn Curve.revise(edit self, first_tick: Int, poses: [Pose]) -> List<Point> {
 
   if poses.is_empty() { return [] }
   end = first_tick + poses.size
-  var changes = List<Point>(), from = first_tick, previous = last_before(@poses, first_tick)
+  var changes = List<Point>(), from = first_tick, previous = last_pose_before(@poses, first_tick)
   loop {
     decreases Int.max_value() - from
     invariant @poses.is_valid() and not @poses.has(Int.max_value()) and first_tick <= from
@@ -89,7 +89,7 @@ pub fn Curve.revise(edit self, first_tick: Int, poses: [Pose]) -> List<Point> {
     Point { tick, pose } = if from < end {
       Point { tick: from, pose: poses[from - first_tick] }
     } else {
-      first_from(@poses, from) else break
+      first_point_from(@poses, from) else break
     }
 
     spec earlier = @poses
@@ -110,7 +110,7 @@ pub fn Curve.revise(edit self, first_tick: Int, poses: [Pose]) -> List<Point> {
   changes
 }
 
-fn last_before(poses: Poses, tick: Int) -> Pose? {
+fn last_pose_before(poses: Poses, tick: Int) -> Pose? {
   proved require poses.is_valid()
   claim result == pose_before(poses, tick)
 
@@ -121,7 +121,7 @@ fn last_before(poses: Poses, tick: Int) -> Pose? {
   entry.value
 }
 
-fn first_from(poses: Poses, tick: Int) -> Point? {
+fn first_point_from(poses: Poses, tick: Int) -> Point? {
   proved require poses.is_valid()
   claim if result is some(point) {
     point.tick >= tick and poses.value_of(point.tick) == point.pose

@@ -332,7 +332,7 @@ pub fn Fuser.receive(edit self, sensor: Size, sample: Sample) -> List<Revision> 
 
 // Adds a sample whose reach is the ticks in from..to, and returns the poses that it changes.
 fn add_to_track(edit track: Track, rate: Rate, sample: Sample, from: Int, to: Int) -> List<Point> {
-  proved require is_in_reach(track, rate, sample, from, to)
+  proved require are_ticks_in_reach(track, rate, sample, from, to)
   claim terminates
   claim is_added(track, old track, sample) and is_in_tick_order(result)
   claim every change in result {
@@ -375,7 +375,7 @@ fn add_to_curve(
   from: Int,
   to: Int,
 ) -> List<Point> {
-  proved require is_in_reach(track, rate, sample, from, to)
+  proved require are_ticks_in_reach(track, rate, sample, from, to)
   claim terminates
   claim is_added(track, old track, sample) and curve.differs_by(old curve, result)
   claim every change in result { from < to and from <= change.tick }
@@ -402,7 +402,7 @@ fn Fuser.ticks_in_reach(self, sensor: Size, sample: Sample) -> (Int, Int) {
   }
 
   // A sample from a sensor at rest goes over only the empty rows that it fills.
-  claim if @feeds[sensor].track.is_still_around(sample) {
+  claim if @feeds[sensor].track.matches_neighbours(sample) {
     every tick in result.0..result.1 { not @feeds[sensor].track.has_pose(tick_time(@rate, tick)) }
   }
 
@@ -417,9 +417,9 @@ fn Fuser.ticks_in_reach(self, sensor: Size, sample: Sample) -> (Int, Int) {
     last = after.time - 1
   }
 
-  from = max(@first_tick, ticks.first_from(@rate, first))
-  to = min(@next_tick, ticks.first_from(@rate, last + 1))
-  if to <= from or track.is_at_rest_for(sample) { (from, from) } else { (from, to) }
+  from = max(@first_tick, ticks.first_tick_from(@rate, first))
+  to = min(@next_tick, ticks.first_tick_from(@rate, last + 1))
+  if to <= from or track.detects_repeat(sample) { (from, from) } else { (from, to) }
 }
 
 // Emits the next tick, if it became certain before the clock's time.
@@ -569,7 +569,7 @@ fn Fuser.earliest_tick(self) -> Int? {
       }
   }
 
-  if @max_gap is not none { return ticks.first_from(@rate, (try @covered).first) }
+  if @max_gap is not none { return ticks.first_tick_from(@rate, (try @covered).first) }
   var start = -ticks.max_time
   for position, feed in @feeds {
     // `start` is the latest of the first samples so far.
@@ -581,7 +581,7 @@ fn Fuser.earliest_tick(self) -> Int? {
     start = max(start, first.time)
   }
 
-  ticks.first_from(@rate, start)
+  ticks.first_tick_from(@rate, start)
 }
 
 spec fn is_last_to_be_certain(feeds: [Feed], sensor: Size, time: Int) -> Bool {

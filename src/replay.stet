@@ -86,8 +86,8 @@ pub fn replay<E>(
 
   // The clock runs on after the log ends, so that the last ticks wait out their promises too.
   emit_before(edit fuser, edit stream, Int.max_value(), handle)
-  proof is_up_to_date(fuser, stream)
-  proof crosses_no_long_silence(fuser, stream)
+  proof last_rows_match_the_log(fuser, stream)
+  proof stream_stays_near_samples(fuser, stream)
   stream
 }
 
@@ -144,7 +144,7 @@ fn receive<E>(edit fuser: Fuser, edit stream: Stream, arrival: Arrival, handle: 
     and stream.sensors == old stream.sensors
     and identical(stream.log, old stream.log + [arrival])
 
-  proof is_up_to_date(fuser, stream)
+  proof last_rows_match_the_log(fuser, stream)
   stream.take_in(arrival)
   revisions = fuser.receive(arrival.sensor, arrival.sample)
   proof samples_after_arrival(old fuser.feeds, fuser.feeds, old stream.log, arrival)

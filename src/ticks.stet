@@ -36,7 +36,7 @@ pub fn time_of(rate: Rate, tick: Int) -> Int {
 }
 
 // Returns the first tick whose time is `time` or later.
-pub fn first_from(rate: Rate, time: Int) -> Int {
+pub fn first_tick_from(rate: Rate, time: Int) -> Int {
   claim every tick: Int { (tick >= result) == (tick_time(rate, tick) >= time) }
 
   Int(-(-i128(time) * rate.units).floor_div(period_scale))

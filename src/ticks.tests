@@ -6,12 +6,12 @@ test "a period that isn't a whole microsecond doesn't drift" {
 
 test "ticks before 0 are rounded down too" {
   expect time_of(60, -1) == -16_667
-  expect first_from(60, -16_667) == -1 and first_from(60, -16_666) == 0
+  expect first_tick_from(60, -16_667) == -1 and first_tick_from(60, -16_666) == 0
 }
 
 test "the grid reaches both ends of time at any rate" {
   rate: Rate = each(0.000001, 29.97, 1_000_000)
   time = each(-max_time, max_time)
-  tick = first_from(rate, time)
+  tick = first_tick_from(rate, time)
   expect time_of(rate, tick - 1) < time <= time_of(rate, tick)
 }

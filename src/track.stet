@@ -49,7 +49,7 @@ pub spec fn Track.shields(self, time: Int, newcomer: Int) -> Bool {
 }
 
 // True if the samples next to `newcomer`, and any that it would replace, all have its orientation.
-pub spec fn Track.is_still_around(self, newcomer: Sample) -> Bool {
+pub spec fn Track.matches_neighbours(self, newcomer: Sample) -> Bool {
   every other: Sample {
     not @holds(other)
       or other.orientation == newcomer.orientation
@@ -57,10 +57,11 @@ pub spec fn Track.is_still_around(self, newcomer: Sample) -> Bool {
   }
 }
 
-// True if `newcomer` only repeats what the sensor was already taken to be doing: staying still.
+// True if `newcomer` only repeats what the sensor was already taken to be doing: staying still. One
+// that matches its neighbours isn't a repeat if it lands where there was no pose.
 pub spec fn Track.is_repeated_by(self, newcomer: Sample) -> Bool {
   opaque
-  @is_still_around(newcomer) and @has_pose(newcomer.time)
+  @matches_neighbours(newcomer) and @has_pose(newcomer.time)
 }
 
 // True if `newcomer` would be one of the two samples that the pose at `time` is made from, and
@@ -153,9 +154,9 @@ proof fn still_pose_stays(earlier: Track, later: Track, newcomer: Sample, time: 
   }
 }
 
-// True if the sensor is already at rest with this sample's orientation, all around its time. Adding
-// it then changes no pose, since a sensor at rest keeps exactly the same one.
-pub fn Track.is_at_rest_for(self, sample: Sample) -> Bool {
+// Works out `is_repeated_by`. Adding a repeat changes no pose, since a sensor at rest keeps exactly
+// the same one.
+pub fn Track.detects_repeat(self, sample: Sample) -> Bool {
   claim result == @is_repeated_by(sample)
 
   before = @at_or_before(sample.time) else return false

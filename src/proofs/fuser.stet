@@ -27,7 +27,7 @@ pub spec fn are_same_but_at(earlier: [Curve], later: [Curve], tick: Int) -> Bool
   }
 }
 
-spec fn is_in_reach(track: Track, rate: Rate, newcomer: Sample, from: Int, to: Int) -> Bool {
+spec fn are_ticks_in_reach(track: Track, rate: Rate, newcomer: Sample, from: Int, to: Int) -> Bool {
   from <= to and every tick in from..to {
     ticks.is_in_range(rate, tick) and track.is_in_reach(tick_time(rate, tick), newcomer)
   }

@@ -141,7 +141,7 @@ proof fn agree_on_a_pose(feeds: [Feed], log: [Arrival], sensor: Int, time: Int, 
   track_has_every_sample(feeds, log, sensor)
 }
 
-proof fn is_up_to_date(fuser: Fuser, stream: Stream) {
+proof fn last_rows_match_the_log(fuser: Fuser, stream: Stream) {
   require is_in_step(fuser, stream)
   claim stream.is_up_to_date()
 
@@ -163,7 +163,7 @@ proof fn is_up_to_date(fuser: Fuser, stream: Stream) {
 }
 
 // The log spans the first tick and the last, and so every time between them.
-proof fn crosses_no_long_silence(fuser: Fuser, stream: Stream) {
+proof fn stream_stays_near_samples(fuser: Fuser, stream: Stream) {
   require is_in_step(fuser, stream)
   require has_no_long_silence(stream.log, stream.max_gap, stream.sensors.size)
   claim stream.crosses_no_long_silence()
