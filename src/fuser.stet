@@ -6,8 +6,9 @@ part proofs/fuser
 
 import ./curve { Curve, Point, has_none_before, is_in_tick_order }
 import ./orientation { Pose }
+import ./settings { Settings }
 import ./ticks { Rate, Time, tick_time }
-import ./track { MaxGap, Sample, Track, is_bridged }
+import ./track { Sample, Track, is_bridged }
 
 // The longest that a sensor promises to take, from a sample's event time to its arrival.
 pub type Lateness = Duration where it >= 0s, "can't be negative"
@@ -27,9 +28,7 @@ data Span { first: Int, last: Int }
 fn Span.has(self, time: Int) -> Bool { @first <= time <= @last }
 
 pub type Fuser {
-  pub readonly rate: Rate,
-  pub readonly max_gap: MaxGap?,
-  pub readonly is_continuous: Bool,
+  pub readonly settings: Settings,
   pub readonly feeds: List<Feed>,
   // There's one for each sensor, which stays empty unless `is_continuous`.
   pub readonly curves: List<Curve>,
@@ -47,14 +46,15 @@ pub type Fuser {
   // For each sensor that had a late sample at `last_arrival`, what was certain for it until then.
   late_sensors: Map<Size, Span?> = Map(),
 }
+  claim every method { @settings == old @settings }
   claim @feeds.size > 0 and @first_tick <= @next_tick
   claim -ticks.max_time <= @last_arrival <= @clock
   claim every sensor, _ in @late_sensors { sensor < @feeds.size }
   claim every tick, _ in @revisions_by_tick { @first_tick <= tick < @next_tick }
-  claim every feed in @feeds { feed.track.max_gap == @max_gap }
+  claim every feed in @feeds { feed.track.max_gap == @settings.max_gap }
   claim @curves.size == @feeds.size
-  claim if @is_continuous {
-    are_curves_of(@curves, @feeds, @rate, @first_tick, @next_tick)
+  claim if @settings.is_continuous {
+    are_curves_of(@curves, @feeds, @settings.rate, @first_tick, @next_tick)
   }
   claim if @covered is some(span) { is_span_of(span, @feeds) }
   claim if @covered is none {
@@ -64,10 +64,10 @@ pub type Fuser {
   // Every tick that has been emitted is certain. With a longest gap, a late sample can undo that,
   // but one that's on time still can't land at or before the tick.
   claim every tick in @first_tick..@next_tick {
-    time = tick_time(@rate, tick)
+    time = tick_time(@settings.rate, tick)
     is_covered(@feeds, time) and every feed in @feeds {
       time + feed.lateness.micros() < @clock
-        and (@max_gap is not none or feed.is_certain(time, @clock - 1))
+        and (@settings.max_gap is not none or feed.is_certain(time, @clock - 1))
     }
   }
 
@@ -141,29 +141,31 @@ fn Feed.certain_span(self, now: Int) -> Span? {
 }
 
 // Sensors are known by their positions in `promises`.
-pub fn Fuser.new(rate: Rate, max_gap: MaxGap?, is_continuous: Bool, promises: [Lateness]) -> Fuser {
+pub fn Fuser.new(settings: Settings, promises: [Lateness]) -> Fuser {
   require promises.size > 0
   claim not result.has_started()
-  claim result.rate == rate and result.max_gap == max_gap and result.is_continuous == is_continuous
+  claim result.settings == settings
   claim result.feeds.map(feed => feed.lateness) == promises
   claim every feed in result.feeds {
     every time: Int { not feed.track.has(time) }
   }
 
-  feeds = promises.map(lateness => Feed { lateness, track: Track.new(max_gap) })
-  Fuser { rate, max_gap, is_continuous, feeds, curves: promises.map(_ => Curve.new()) }
+  feeds = promises.map(lateness => Feed { lateness, track: Track.new(settings.max_gap) })
+  Fuser { settings, feeds, curves: promises.map(_ => Curve.new()) }
 }
 
 pub fn Fuser.has_started(self) -> Bool { @first_tick < @next_tick }
 
 pub spec fn Fuser.is_certain(self, tick: Int, now: Int) -> Bool {
-  time = tick_time(@rate, tick)
+  time = tick_time(@settings.rate, tick)
   is_covered(@feeds, time) and every feed in @feeds { feed.is_certain(time, now) }
 }
 
 proof fn emitted_ticks_are_in_range(fuser: Fuser) {
   require fuser.has_started()
-  claim every tick in fuser.first_tick..=fuser.next_tick { ticks.is_in_range(fuser.rate, tick) }
+  claim every tick in fuser.first_tick..=fuser.next_tick {
+    ticks.is_in_range(fuser.settings.rate, tick)
+  }
 }
 
 // Says that everything which arrives before `time` has been received.
@@ -204,7 +206,6 @@ proof fn only_late_samples_reach_what_is_certain(
 pub fn Fuser.receive(edit self, sensor: Size, sample: Sample) -> List<Revision> {
   require sensor < @feeds.size
   claim terminates
-  claim @rate == old @rate and @max_gap == old @max_gap and @is_continuous == old @is_continuous
   claim @clock == old @clock and @last_arrival == @clock
   claim @first_tick == old @first_tick and @next_tick == old @next_tick
   claim @feeds.size == old @feeds.size
@@ -224,7 +225,7 @@ pub fn Fuser.receive(edit self, sensor: Size, sample: Sample) -> List<Revision> 
   // A revision names an emitted tick, and carries its next number.
   claim every revision in result {
     @first_tick <= revision.tick < @next_tick
-      and revision.time == tick_time(@rate, revision.tick)
+      and revision.time == tick_time(@settings.rate, revision.tick)
       and revision.number == (old self).revision_count(revision.tick) + 1
       and revision.number == @revision_count(revision.tick)
   }
@@ -237,8 +238,8 @@ pub fn Fuser.receive(edit self, sensor: Size, sample: Sample) -> List<Revision> 
   claim every revision in result {
     revision.sensor == sensor
       and @feeds[sensor].track.gives(revision.time, revision.pose)
-      and has_sign(@is_continuous, @curves[sensor], revision.tick, revision.pose)
-      and if @is_continuous {
+      and has_sign(@settings.is_continuous, @curves[sensor], revision.tick, revision.pose)
+      and if @settings.is_continuous {
         (old self).curves[sensor].at(revision.tick) != revision.pose
       } else {
         not (old self).feeds[sensor].track.gives(revision.time, revision.pose)
@@ -251,7 +252,7 @@ pub fn Fuser.receive(edit self, sensor: Size, sample: Sample) -> List<Revision> 
       or (@revision_count(tick) == (old self).revision_count(tick)
         and @feeds[sensor].track.is_unchanged_at(
           (old self).feeds[sensor].track,
-          tick_time(@rate, tick),
+          tick_time(@settings.rate, tick),
         )
         and @curves[sensor].at(tick) == (old self).curves[sensor].at(tick))
   }
@@ -259,7 +260,7 @@ pub fn Fuser.receive(edit self, sensor: Size, sample: Sample) -> List<Revision> 
   // A sample that keeps its promise never changes a tick that's certain, or one that's after it.
   claim if not is_late(sample.time, @feeds[sensor].lateness, @clock) {
     every revision in result {
-      @max_gap is not none
+      @settings.max_gap is not none
         and revision.time < sample.time
         and not (old self).feeds[sensor].is_certain(revision.time, @clock - 1)
     }
@@ -286,13 +287,13 @@ pub fn Fuser.receive(edit self, sensor: Size, sample: Sample) -> List<Revision> 
   proof on_time_samples_reach_only_what_is_uncertain(old self, sensor, sample, from, to)
 
   edit track = @feeds[sensor].track
-  changes = if @is_continuous {
-    add_to_curve(edit @curves[sensor], edit track, @rate, sample, from, to)
+  changes = if @settings.is_continuous {
+    add_to_curve(edit @curves[sensor], edit track, @settings.rate, sample, from, to)
   } else {
-    add_to_track(edit track, @rate, sample, from, to)
+    add_to_track(edit track, @settings.rate, sample, from, to)
   }
 
-  proof if @is_continuous {
+  proof if @settings.is_continuous {
     curves_after_sample(old self, @curves, @feeds, sensor, sample, from, to, changes)
   }
 
@@ -307,7 +308,7 @@ pub fn Fuser.receive(edit self, sensor: Size, sample: Sample) -> List<Revision> 
     invariant revisions.size == position and every done, revision in revisions {
       revision.tick == changes[done].tick
         and revision.pose == changes[done].pose
-        and revision.time == tick_time(@rate, revision.tick)
+        and revision.time == tick_time(@settings.rate, revision.tick)
         and revision.emitted_at == @clock
         and revision.sensor == sensor
         and revision.number == (old self).revision_count(revision.tick) + 1
@@ -322,7 +323,7 @@ pub fn Fuser.receive(edit self, sensor: Size, sample: Sample) -> List<Revision> 
     count = @revisions_by_tick.get(tick) else 0
     number = count.checked_add(1) else panic("a tick has fewer revisions than there are samples")
     @revisions_by_tick[tick] = number
-    time = ticks.time_of(@rate, tick)
+    time = ticks.time_of(@settings.rate, tick)
     revisions.push(Revision { tick, time, emitted_at: @clock, number, sensor, pose })
   }
 
@@ -398,27 +399,31 @@ fn Fuser.ticks_in_reach(self, sensor: Size, sample: Sample) -> (Int, Int) {
   claim @first_tick <= result.0 <= result.1 and (result.0 == result.1 or result.1 <= @next_tick)
   claim every tick in @first_tick..@next_tick {
     (result.0 <= tick < result.1)
-      == @feeds[sensor].track.is_in_reach(tick_time(@rate, tick), sample)
+      == @feeds[sensor].track.is_in_reach(tick_time(@settings.rate, tick), sample)
   }
 
   // A sample from a sensor at rest goes over only the empty rows that it fills.
   claim if @feeds[sensor].track.matches_neighbours(sample) {
-    every tick in result.0..result.1 { not @feeds[sensor].track.has_pose(tick_time(@rate, tick)) }
+    every tick in result.0..result.1 {
+      not @feeds[sensor].track.has_pose(tick_time(@settings.rate, tick))
+    }
   }
 
   track = @feeds[sensor].track
   time = sample.time
   var first: Int = time, last: Int = time
-  if track.at_or_before(time - 1) is some(before) and is_bridged(@max_gap, before.time, time) {
+  if track.at_or_before(time - 1) is some(before)
+      and is_bridged(@settings.max_gap, before.time, time) {
     first = before.time + 1
   }
 
-  if track.at_or_after(time + 1) is some(after) and is_bridged(@max_gap, time, after.time) {
+  if track.at_or_after(time + 1) is some(after)
+      and is_bridged(@settings.max_gap, time, after.time) {
     last = after.time - 1
   }
 
-  from = max(@first_tick, ticks.first_tick_from(@rate, first))
-  to = min(@next_tick, ticks.first_tick_from(@rate, last + 1))
+  from = max(@first_tick, ticks.first_tick_from(@settings.rate, first))
+  to = min(@next_tick, ticks.first_tick_from(@settings.rate, last + 1))
   if to <= from or track.detects_repeat(sample) { (from, from) } else { (from, to) }
 }
 
@@ -426,16 +431,16 @@ fn Fuser.ticks_in_reach(self, sensor: Size, sample: Sample) -> (Int, Int) {
 pub fn Fuser.emit(edit self) -> Frame? {
   claim terminates
   claim if result is none { identical(self, old self) }
-  claim identical(@feeds, old @feeds) and @rate == old @rate and @clock == old @clock
-  claim @max_gap == old @max_gap and @last_arrival == old @last_arrival
-  claim @is_continuous == old @is_continuous
+  claim identical(@feeds, old @feeds)
+    and @clock == old @clock
+    and @last_arrival == old @last_arrival
 
   claim every tick: Int { @revision_count(tick) == (old self).revision_count(tick) }
   claim if result is some(frame) { @revision_count(frame.tick) == 0 }
 
   // No tick is skipped or repeated.
   claim if result is some(frame) {
-    frame.time == tick_time(@rate, frame.tick)
+    frame.time == tick_time(@settings.rate, frame.tick)
       and @next_tick == frame.tick + 1
       and if (old self).has_started() {
         frame.tick == old @next_tick and @first_tick == old @first_tick
@@ -480,7 +485,7 @@ pub fn Fuser.emit(edit self) -> Frame? {
     frame.poses.size == @feeds.size and every sensor in 0..@feeds.size {
       @feeds[sensor].track.gives(frame.time, frame.poses[sensor])
         and @feeds[sensor].track.has_pose(frame.time) == (frame.poses[sensor] is not none)
-        and has_sign(@is_continuous, @curves[sensor], frame.tick, frame.poses[sensor])
+        and has_sign(@settings.is_continuous, @curves[sensor], frame.tick, frame.poses[sensor])
     }
   }
 
@@ -489,7 +494,7 @@ pub fn Fuser.emit(edit self) -> Frame? {
 
   if @last_arrival >= @clock { return none }
   tick = if @has_started() { @next_tick } else { try @earliest_tick() }
-  time = ticks.time_of(@rate, tick)
+  time = ticks.time_of(@settings.rate, tick)
   if not (@covered?.has(time) else false) { return none }
   (slowest, certain_from) = try last_to_be_certain(@feeds, time, @clock)
   var poses = @feeds.map(feed => feed.track.pose_at(time))
@@ -500,7 +505,7 @@ pub fn Fuser.emit(edit self) -> Frame? {
 
   if not @has_started() { @first_tick = tick }
   @next_tick = tick + 1
-  if @is_continuous {
+  if @settings.is_continuous {
     append_to_curves(edit @curves, tick, edit poses)
     proof curves_after_tick(old self, @curves, tick, poses)
   }
@@ -538,7 +543,7 @@ fn append_to_curves(edit curves: [Curve], tick: Int, edit poses: [Pose?]) {
 // If the rig lacked a sample on one side of `time` until `last_arrival`, returns a sensor that sent
 // one. With no longest gap, a tick waits for each sensor, and never just for the rig.
 fn Fuser.silence_ended_by(self, time: Int) -> Size? {
-  if @max_gap is none { return none }
+  if @settings.max_gap is none { return none }
   if @covered_earlier is some(span) and time <= span.last {
     if span.has(time) { return none }
     return @feeds.find_where(feed => feed.track.at_or_before(time) is not none)
@@ -559,17 +564,20 @@ fn Fuser.late_sensor_for(self, time: Int) -> Size? {
 // Returns the first tick that has a sample at or before it, going by those so far. With no longest
 // gap, it needs one from every sensor.
 fn Fuser.earliest_tick(self) -> Int? {
-  claim if result is some(tick) { ticks.is_in_range(@rate, tick) }
+  claim if result is some(tick) { ticks.is_in_range(@settings.rate, tick) }
   claim every tick: Int {
     (result is some(earliest) and earliest <= tick)
-      == if @max_gap is none {
-        every feed in @feeds { feed.track.has_by(tick_time(@rate, tick)) }
+      == if @settings.max_gap is none {
+        every feed in @feeds { feed.track.has_by(tick_time(@settings.rate, tick)) }
       } else {
-        any feed in @feeds { feed.track.has_by(tick_time(@rate, tick)) }
+        any feed in @feeds { feed.track.has_by(tick_time(@settings.rate, tick)) }
       }
   }
 
-  if @max_gap is not none { return ticks.first_tick_from(@rate, (try @covered).first) }
+  if @settings.max_gap is not none {
+    return ticks.first_tick_from(@settings.rate, (try @covered).first)
+  }
+
   var start = -ticks.max_time
   for position, feed in @feeds {
     // `start` is the latest of the first samples so far.
@@ -581,7 +589,7 @@ fn Fuser.earliest_tick(self) -> Int? {
     start = max(start, first.time)
   }
 
-  ticks.first_tick_from(@rate, start)
+  ticks.first_tick_from(@settings.rate, start)
 }
 
 spec fn is_last_to_be_certain(feeds: [Feed], sensor: Size, time: Int) -> Bool {

@@ -1,8 +1,9 @@
 import ./helpers { turned }
+import ./track { MaxGap }
 
 // Has a tick every 100 microseconds.
 fn fuser_with(promises: [Lateness], max_gap: MaxGap? = none) -> Fuser {
-  Fuser.new(10_000, max_gap, is_continuous: false, promises)
+  Fuser.new(Settings { rate: 10_000, max_gap }, promises)
 }
 
 // Returns the tick and the number of each revision that the sample causes.

@@ -8,6 +8,7 @@ import ./fuser { Lateness }
 import ./missing { Missing }
 import ./pose_stream
 import ./replay { Arrival, Sensor, is_log_of }
+import ./settings { Settings }
 import ./stream { has_no_long_silence }
 import ./summary { Summary }
 import ./ticks { Rate }
@@ -147,30 +148,29 @@ fn refuse_overwriting(options: Options) {
 
 fn run(options: Options) {
   refuse_overwriting(options)
+  settings = Settings {
+    rate: options.rate,
+    max_gap: options.max_gap,
+    is_continuous: options.continuous,
+  }
+
   sensors = options.lateness.map(((name, lateness)) => Sensor { name, lateness })
 
   // The whole log is checked first, so that a bad row can't leave half a stream behind.
-  Recording { arrivals, may_be_cut } = read_log(options.log, sensors, options.max_gap)
+  Recording { arrivals, may_be_cut } = read_log(options.log, sensors, settings.max_gap)
 
   // A log that's piped in as it's recorded may not have been in its file until now.
   refuse_overwriting(options)
-  var summary = Summary.new(has_max_gap: options.max_gap is not none)
+  var summary = Summary.new(has_max_gap: settings.max_gap is not none)
   var finality = Finality.new(timeline.max_columns), missing = Missing.new(sensors.size)
   io.save_or_print(options.out?.path(), add => {
     add(pose_stream.header)
-    _ = replay.replay(
-      options.rate,
-      options.max_gap,
-      options.continuous,
-      sensors,
-      arrivals,
-      event => {
-        summary.add(event)
-        finality.add(event)
-        missing.add(event)
-        add(pose_stream.rows(event, sensors))
-      },
-    )
+    _ = replay.replay(settings, sensors, arrivals, event => {
+      summary.add(event)
+      finality.add(event)
+      missing.add(event)
+      add(pose_stream.rows(event, sensors))
+    })
   }) catch e {
     fail Stop { failure: :lost_output, message: "can't write the pose stream: {e}" }
   }
@@ -178,7 +178,7 @@ fn run(options: Options) {
   if options.timeline is some(file) {
     // Two names for a new file can only be found to be the same once it exists.
     refuse_overwriting(options)
-    svg = timeline.draw(summary.headline(), options.rate, sensors, arrivals, finality, missing)
+    svg = timeline.draw(summary.headline(), settings.rate, sensors, arrivals, finality, missing)
     io.save_or_print(file.path(), add => add(svg)) catch e {
       fail Stop { failure: :lost_output, message: "can't write the timeline: {e}" }
     }

@@ -9,12 +9,13 @@ import ./fuser {
   is_covered, is_late,
 }
 import ./orientation { Pose }
+import ./settings { Settings }
 import ./stream {
   Stream, count_for, has_both_sides, has_no_long_silence, has_sample, is_current, is_prompt,
   is_reopened, is_row_in, is_settled, is_signed_in, is_spanned, latest_pose, pose_before,
 }
-import ./ticks { Rate, Time, tick_time }
-import ./track { MaxGap, Sample, Track }
+import ./ticks { Time, tick_time }
+import ./track { Sample, Track }
 
 pub data Sensor { name: Text, lateness: Lateness }
 
@@ -35,21 +36,14 @@ pub spec fn is_log_of(arrivals: [Arrival], sensors: [Sensor]) -> Bool {
 
 // Passes each event to `handle` as it happens, by way of a Stream, which holds it to the rules.
 pub fn replay<E>(
-  rate: Rate,
-  max_gap: MaxGap?,
-  is_continuous: Bool,
+  settings: Settings,
   sensors: [Sensor],
   arrivals: [Arrival],
   handle: fn(Event) fails E,
 ) -> Stream {
   proved require sensors.size > 0 and is_log_of(arrivals, sensors)
-  proved require has_no_long_silence(arrivals, max_gap, sensors.size)
-  claim if succeeds {
-    result.rate == rate
-      and result.max_gap == max_gap
-      and result.is_continuous == is_continuous
-      and result.sensors == sensors
-  }
+  proved require has_no_long_silence(arrivals, settings.max_gap, sensors.size)
+  claim if succeeds { result.settings == settings and result.sensors == sensors }
 
   // Every arrival is taken in once, and in order.
   claim if succeeds { identical(result.log, arrivals) }
@@ -65,16 +59,12 @@ pub fn replay<E>(
   // A wild time can't make the stream run on through years with no samples.
   claim if succeeds { result.crosses_no_long_silence() }
 
-  var fuser = Fuser.new(rate, max_gap, is_continuous, sensors.map(sensor => sensor.lateness))
-  var stream = Stream.new(rate, max_gap, is_continuous, sensors)
+  var fuser = Fuser.new(settings, sensors.map(sensor => sensor.lateness))
+  var stream = Stream.new(settings, sensors)
   for position, arrival in arrivals {
     // The fuser's state is just what the stream's history implies.
     invariant is_in_step(fuser, stream)
-    invariant stream.rate == rate
-      and stream.max_gap == max_gap
-      and stream.is_continuous == is_continuous
-      and stream.sensors == sensors
-      and identical(stream.log, arrivals[..position])
+    invariant identical(stream.log, arrivals[..position])
 
     // No tick has been kept waiting past its limit.
     invariant has_none_overdue(stream, stream.log, fuser.last_arrival)
@@ -97,11 +87,7 @@ fn emit_before<E>(edit fuser: Fuser, edit stream: Stream, time: Int, handle: fn(
   claim if succeeds { has_none_overdue(stream, stream.log, fuser.last_arrival) }
   claim if succeeds { is_in_step(fuser, stream) and fuser.clock == time }
   claim if succeeds and fuser.last_arrival < time { stream.has_none_due(time - 1) }
-  claim stream.rate == old stream.rate
-    and stream.max_gap == old stream.max_gap
-    and stream.is_continuous == old stream.is_continuous
-    and stream.sensors == old stream.sensors
-    and identical(stream.log, old stream.log)
+  claim identical(stream.log, old stream.log)
 
   proof waiting_keeps_ticks_certain(fuser.feeds, stream, fuser.clock, time)
   fuser.wait_until(time)
@@ -113,7 +99,7 @@ fn emit_before<E>(edit fuser: Fuser, edit stream: Stream, time: Int, handle: fn(
     proof agree_on_certainty(fuser, stream)
     proof stamps_never_go_back(fuser, stream, frame)
     prove every sensor, pose in frame.poses {
-      is_row_in(stream.log, stream.max_gap, sensor, frame.time, pose)
+      is_row_in(stream.log, stream.settings.max_gap, sensor, frame.time, pose)
     } by {
       agree_on_a_pose(fuser.feeds, stream.log, sensor, frame.time, pose)
     }
@@ -138,11 +124,7 @@ fn receive<E>(edit fuser: Fuser, edit stream: Stream, arrival: Arrival, handle: 
     fuser.last_arrival == arrival.at and identical(stream.frames, old stream.frames)
   }
 
-  claim stream.rate == old stream.rate
-    and stream.max_gap == old stream.max_gap
-    and stream.is_continuous == old stream.is_continuous
-    and stream.sensors == old stream.sensors
-    and identical(stream.log, old stream.log + [arrival])
+  claim identical(stream.log, old stream.log + [arrival])
 
   proof last_rows_match_the_log(fuser, stream)
   stream.take_in(arrival)
@@ -160,7 +142,7 @@ fn receive<E>(edit fuser: Fuser, edit stream: Stream, arrival: Arrival, handle: 
   proof signs_after_revisions(
     old fuser.curves,
     fuser.curves,
-    fuser.is_continuous,
+    fuser.settings.is_continuous,
     arrival.sensor,
     stream.frames,
     stream.revisions,
@@ -186,7 +168,7 @@ fn receive<E>(edit fuser: Fuser, edit stream: Stream, arrival: Arrival, handle: 
     prove every each in done { each.tick < revision.tick }
     prove latest_pose(stream.frames[index], revision.sensor, old stream.revisions + done)
         != revision.pose by {
-      if fuser.is_continuous {
+      if fuser.settings.is_continuous {
         changes_the_curve(
           old fuser.curves,
           stream.frames,
@@ -211,7 +193,7 @@ fn receive<E>(edit fuser: Fuser, edit stream: Stream, arrival: Arrival, handle: 
 
   prove stream.revisions == old stream.revisions + revisions
   prove has_same_poses(fuser.feeds, stream.frames, stream.revisions)
-  prove has_same_signs(fuser.is_continuous, fuser.curves, stream.frames, stream.revisions)
+  prove has_same_signs(fuser.settings.is_continuous, fuser.curves, stream.frames, stream.revisions)
   prove has_same_revisions(fuser, stream.revisions)
   prove has_stamps_in_order(fuser, stream)
 }

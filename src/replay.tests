@@ -4,6 +4,8 @@
 import random
 import ./helpers { degrees_between, turned }
 import ./orientation { Pose }
+import ./ticks { Rate }
+import ./track { MaxGap }
 
 type Instant = Int where -10 <= it <= 30
 type Delay = Int where -2 <= it <= 25
@@ -167,9 +169,7 @@ fn real_stream(
   rate: Rate = ticks.Hertz.units(kilohertz * 1_000_000_000)
   limit = max_gap.map(gap => MaxGap(gap * 1us))
   _ = replay(
-    rate,
-    limit,
-    is_continuous,
+    Settings { rate, max_gap: limit, is_continuous },
     sensors,
     arrivals.sorted_by(arrival => arrival.at),
     event => match event {
@@ -301,7 +301,7 @@ test "every tick of a long gap is handled once, and so is every revision of it" 
   arrivals = arrivals_of([(0, 0, 0.0), (5000, 5000, 0.0), (6000, 2500, 90.0)])
 
   var handled = List<(Int, Int)>()
-  _ = replay(1_000_000, none, false, sensors, arrivals, event => handled.push(match event {
+  _ = replay(Settings { rate: 1_000_000 }, sensors, arrivals, event => handled.push(match event {
     :emitted(frame) => (frame.tick, 0)
     :revised(revision) => (revision.tick, revision.number)
   }))
@@ -321,7 +321,7 @@ test "an event that can't be handled ends the replay, whether it's a tick or a r
   // There are four ticks, two revisions and another tick.
   lost = each(0..7)
   var handled = 0
-  expect replay(1_000_000, none, false, sensors, arrivals, _ => {
+  expect replay(Settings { rate: 1_000_000 }, sensors, arrivals, _ => {
     handled += 1
     if handled > lost { fail Lost { position: handled - 1 } }
   }) fails Lost { position: lost }

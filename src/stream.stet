@@ -3,22 +3,22 @@
 import ./fuser { Frame, Revision }
 import ./orientation { Pose }
 import ./replay { Arrival, Event, Sensor }
-import ./ticks { Rate, tick_time }
+import ./settings { Settings }
+import ./ticks { tick_time }
 import ./track { MaxGap, Sample, is_bridged, is_interpolated }
 
 // What has been taken in and passed on so far. Only proofs keep the lists, so they cost nothing.
 pub type Stream {
-  pub readonly rate: Rate,
-  pub readonly max_gap: MaxGap?,
-  pub readonly is_continuous: Bool,
+  pub readonly settings: Settings,
   pub readonly sensors: ProofOnly<List<Sensor>>,
   pub readonly log: ProofOnly<List<Arrival>> = proof_only([]),
   pub readonly frames: ProofOnly<List<Frame>> = proof_only([]),
   pub readonly revisions: ProofOnly<List<Revision>> = proof_only([]),
 }
+  claim every method { @settings == old @settings and @sensors == old @sensors }
 
-pub fn Stream.new(rate: Rate, max_gap: MaxGap?, is_continuous: Bool, sensors: [Sensor]) -> Stream {
-  Stream { rate, max_gap, is_continuous, sensors: proof_only(sensors) }
+pub fn Stream.new(settings: Settings, sensors: [Sensor]) -> Stream {
+  Stream { settings, sensors: proof_only(sensors) }
 }
 
 pub fn Stream.take_in(edit self, arrival: Arrival) {
@@ -39,7 +39,7 @@ pub fn Stream.take_in(edit self, arrival: Arrival) {
 
 pub fn Stream.emit<E>(edit self, take frame: Frame, handle: fn(Event) fails E) {
   // No tick is skipped or repeated.
-  proved require @is_next(frame.tick) and frame.time == tick_time(@rate, frame.tick)
+  proved require @is_next(frame.tick) and frame.time == tick_time(@settings.rate, frame.tick)
   proved require @is_not_past(frame.emitted_at)
 
   // It's certain, and the stream couldn't have started with an earlier one.
@@ -51,19 +51,19 @@ pub fn Stream.emit<E>(edit self, take frame: Frame, handle: fn(Event) fails E) {
     or not @is_certain(frame.tick, frame.emitted_at - 1)
 
   // With a longest gap, no sensor can hold it up for long.
-  proved require is_prompt(@log, @max_gap, @sensors, frame.time, frame.emitted_at)
+  proved require is_prompt(@log, @settings.max_gap, @sensors, frame.time, frame.emitted_at)
 
   proved require frame.poses.size == @sensors.size
   proved require every sensor, pose in frame.poses {
-    is_row_in(@log, @max_gap, sensor, frame.time, pose)
+    is_row_in(@log, @settings.max_gap, sensor, frame.time, pose)
   }
 
   proved require every sensor, pose in frame.poses {
-    is_signed_in(@frames, @revisions, @is_continuous, sensor, frame.tick, pose)
+    is_signed_in(@frames, @revisions, @settings.is_continuous, sensor, frame.tick, pose)
   }
 
   // With no longest gap, no row is empty.
-  proved require @max_gap is not none or every pose in frame.poses { pose is not none }
+  proved require @settings.max_gap is not none or every pose in frame.poses { pose is not none }
 
   @frames = proof_only(@frames + [frame])
   handle(:emitted(frame))
@@ -78,9 +78,9 @@ pub fn Stream.revise<E>(edit self, revision: Revision, handle: fn(Event) fails E
   }
 
   proved require revision.number == count_for(revision.tick, @revisions) + 1
-  proved require is_row_in(@log, @max_gap, revision.sensor, revision.time, revision.pose)
+  proved require is_row_in(@log, @settings.max_gap, revision.sensor, revision.time, revision.pose)
   proved require is_signed_in(
-    @frames, @revisions, @is_continuous, revision.sensor, revision.tick, revision.pose,
+    @frames, @revisions, @settings.is_continuous, revision.sensor, revision.tick, revision.pose,
   )
 
   // It comes from the sample that has just arrived. Either that's late, or it's on the later side
@@ -89,9 +89,11 @@ pub fn Stream.revise<E>(edit self, revision: Revision, handle: fn(Event) fails E
     and cause.at == revision.emitted_at
     and cause.sensor == revision.sensor
     and (@is_late(cause)
-      or (@max_gap is not none and revision.time < cause.sample.time and any frame in @frames {
-        frame.tick == revision.tick and is_reopened(@log, @sensors, frame, revision.sensor)
-      }))
+      or (@settings.max_gap is not none
+        and revision.time < cause.sample.time
+        and any frame in @frames {
+          frame.tick == revision.tick and is_reopened(@log, @sensors, frame, revision.sensor)
+        }))
 
   proved require @is_not_past(revision.emitted_at)
 
@@ -116,9 +118,9 @@ pub spec fn Stream.is_next(self, tick: Int) -> Bool {
 // True if the rig has a sample on each side of the tick, and once `now` has passed, only a late
 // sample could change one of its rows.
 pub spec fn Stream.is_certain(self, tick: Int, now: Int) -> Bool {
-  time = tick_time(@rate, tick)
+  time = tick_time(@settings.rate, tick)
   has_both_sides(@log, time) and every position, sensor in @sensors {
-    is_settled(@log, @max_gap, position, time, now - sensor.lateness.micros())
+    is_settled(@log, @settings.max_gap, position, time, now - sensor.lateness.micros())
   }
 }
 
@@ -159,7 +161,7 @@ pub spec fn has_no_long_silence(log: [Arrival], max_gap: MaxGap?, sensor_count: 
 // True if the stream is never in a long silence, at its ticks or between them.
 pub spec fn Stream.crosses_no_long_silence(self) -> Bool {
   (some(first), some(last)) = (@frames.first(), @frames.last()) else return true
-  every time in first.time..=last.time { is_near_samples(@log, @max_gap, time) }
+  every time in first.time..=last.time { is_near_samples(@log, @settings.max_gap, time) }
 }
 
 // True if no sample with an event time after `horizon` could change the sensor's row at `time`.
@@ -225,8 +227,8 @@ pub spec fn Stream.is_up_to_date(self) -> Bool {
   every frame in @frames {
     every sensor in 0..@sensors.size {
       row = latest_pose(frame, sensor, @revisions)
-      is_row_in(@log, @max_gap, sensor, frame.time, row)
-        and is_signed_in(@frames, @revisions, @is_continuous, sensor, frame.tick, row)
+      is_row_in(@log, @settings.max_gap, sensor, frame.time, row)
+        and is_signed_in(@frames, @revisions, @settings.is_continuous, sensor, frame.tick, row)
     }
   }
 }

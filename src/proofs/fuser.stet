@@ -69,7 +69,7 @@ spec fn is_reach_of(fuser: Fuser, sensor: Size, newcomer: Sample, from: Int, to:
     and (from == to or to <= fuser.next_tick)
     and every tick in fuser.first_tick..fuser.next_tick {
       (from <= tick < to)
-        == fuser.feeds[sensor].track.is_in_reach(tick_time(fuser.rate, tick), newcomer)
+        == fuser.feeds[sensor].track.is_in_reach(tick_time(fuser.settings.rate, tick), newcomer)
     }
 }
 
@@ -83,9 +83,12 @@ proof fn on_time_samples_reach_only_what_is_uncertain(
 ) {
   require is_reach_of(fuser, sensor, newcomer, from, to)
   claim if from < to and not is_late(newcomer.time, fuser.feeds[sensor].lateness, fuser.clock) {
-    fuser.max_gap is not none and every tick in from..fuser.next_tick {
-      tick_time(fuser.rate, tick) < newcomer.time
-        and not fuser.feeds[sensor].is_certain(tick_time(fuser.rate, tick), fuser.clock - 1)
+    fuser.settings.max_gap is not none and every tick in from..fuser.next_tick {
+      tick_time(fuser.settings.rate, tick) < newcomer.time
+        and not fuser.feeds[sensor].is_certain(
+          tick_time(fuser.settings.rate, tick),
+          fuser.clock - 1,
+        )
     }
   }
 
@@ -93,7 +96,7 @@ proof fn on_time_samples_reach_only_what_is_uncertain(
   if from < to {
     only_late_samples_reach_what_is_certain(
       fuser.feeds[sensor],
-      tick_time(fuser.rate, from),
+      tick_time(fuser.settings.rate, from),
       newcomer,
       fuser.clock,
     )
@@ -110,7 +113,7 @@ proof fn curves_after_sample(
   to: Int,
   changes: [Point],
 ) {
-  require fuser.is_continuous, is_reach_of(fuser, sensor, newcomer, from, to)
+  require fuser.settings.is_continuous, is_reach_of(fuser, sensor, newcomer, from, to)
   require curves.size == fuser.curves.size, feeds.size == fuser.feeds.size
   require every other in 0..feeds.size {
     other == sensor
@@ -123,73 +126,76 @@ proof fn curves_after_sample(
     curves[sensor],
     fuser.curves[sensor],
     feeds[sensor].track,
-    fuser.rate,
+    fuser.settings.rate,
     from,
     to,
   )
   require curves[sensor].differs_by(fuser.curves[sensor], changes)
-  claim are_curves_of(curves, feeds, fuser.rate, fuser.first_tick, fuser.next_tick)
+  claim are_curves_of(curves, feeds, fuser.settings.rate, fuser.first_tick, fuser.next_tick)
   claim every change in changes {
     change.tick < fuser.next_tick
-      and feeds[sensor].track.gives(tick_time(fuser.rate, change.tick), change.pose)
+      and feeds[sensor].track.gives(tick_time(fuser.settings.rate, change.tick), change.pose)
   }
 
   claim every tick in from..to {
     changes.any(change => change.tick == tick)
-      or feeds[sensor].track.is_unchanged_at(fuser.feeds[sensor].track, tick_time(fuser.rate, tick))
+      or feeds[sensor].track.is_unchanged_at(
+        fuser.feeds[sensor].track,
+        tick_time(fuser.settings.rate, tick),
+      )
   }
 
   prove is_curve_of(
     fuser.curves[sensor],
     fuser.feeds[sensor].track,
-    fuser.rate,
+    fuser.settings.rate,
     fuser.first_tick,
     fuser.next_tick,
   )
   prove is_curve_of(
     curves[sensor],
     feeds[sensor].track,
-    fuser.rate,
+    fuser.settings.rate,
     fuser.first_tick,
     fuser.next_tick,
   )
 }
 
 proof fn curves_after_tick(fuser: Fuser, curves: [Curve], tick: Int, poses: [Pose?]) {
-  require fuser.is_continuous, not fuser.has_started() or tick == fuser.next_tick
-  require -ticks.max_time <= tick_time(fuser.rate, tick) <= ticks.max_time
+  require fuser.settings.is_continuous, not fuser.has_started() or tick == fuser.next_tick
+  require -ticks.max_time <= tick_time(fuser.settings.rate, tick) <= ticks.max_time
   require are_same_but_at(fuser.curves, curves, tick), poses.size == curves.size
   require every sensor, pose in poses {
     pose == curves[sensor].at(tick)
-      and fuser.feeds[sensor].track.gives(tick_time(fuser.rate, tick), pose)
+      and fuser.feeds[sensor].track.gives(tick_time(fuser.settings.rate, tick), pose)
   }
 
   claim are_curves_of(
     curves,
     fuser.feeds,
-    fuser.rate,
+    fuser.settings.rate,
     if fuser.has_started() { fuser.first_tick } else { tick },
     tick + 1,
   )
 
   spec first = if fuser.has_started() { fuser.first_tick } else { tick }
   prove every sensor, curve in curves {
-    is_curve_of(curve, fuser.feeds[sensor].track, fuser.rate, first, tick + 1)
+    is_curve_of(curve, fuser.feeds[sensor].track, fuser.settings.rate, first, tick + 1)
   } by {
     prove is_curve_of(
       fuser.curves[sensor],
       fuser.feeds[sensor].track,
-      fuser.rate,
+      fuser.settings.rate,
       fuser.first_tick,
       fuser.next_tick,
     )
-    prove fuser.feeds[sensor].track.gives(tick_time(fuser.rate, tick), poses[sensor])
+    prove fuser.feeds[sensor].track.gives(tick_time(fuser.settings.rate, tick), poses[sensor])
     prove curve.at(tick) == poses[sensor]
   }
 }
 
 pub proof fn curve_starts_with_the_stream(fuser: Fuser, sensor: Int) {
-  require fuser.is_continuous, 0 <= sensor < fuser.curves.size
+  require fuser.settings.is_continuous, 0 <= sensor < fuser.curves.size
   claim fuser.curves[sensor].before(fuser.first_tick) is none
 
   has_none_before(fuser.curves[sensor], fuser.first_tick)

@@ -9,7 +9,7 @@ spec fn is_in_step(fuser: Fuser, stream: Stream) -> Bool {
     and has_same_samples(fuser.feeds, stream.log)
     and has_same_revisions(fuser, stream.revisions)
     and has_same_poses(fuser.feeds, stream.frames, stream.revisions)
-    and has_same_signs(fuser.is_continuous, fuser.curves, stream.frames, stream.revisions)
+    and has_same_signs(fuser.settings.is_continuous, fuser.curves, stream.frames, stream.revisions)
     and is_certain_unless_reopened(
       fuser.feeds, stream.log, stream.sensors, stream.frames, fuser.clock,
     )
@@ -31,9 +31,7 @@ spec fn is_certain_unless_reopened(
 }
 
 spec fn has_same_setup(fuser: Fuser, stream: Stream) -> Bool {
-  fuser.rate == stream.rate
-    and fuser.max_gap == stream.max_gap
-    and fuser.is_continuous == stream.is_continuous
+  fuser.settings == stream.settings
     and fuser.feeds.size == stream.sensors.size
     and every sensor in 0..fuser.feeds.size {
       fuser.feeds[sensor].lateness == stream.sensors[sensor].lateness
@@ -42,7 +40,8 @@ spec fn has_same_setup(fuser: Fuser, stream: Stream) -> Bool {
 
 spec fn has_same_ticks(fuser: Fuser, frames: [Frame]) -> Bool {
   frames.size == fuser.next_tick - fuser.first_tick and every position, frame in frames {
-    frame.tick == fuser.first_tick + position and frame.time == tick_time(fuser.rate, frame.tick)
+    frame.tick == fuser.first_tick + position
+      and frame.time == tick_time(fuser.settings.rate, frame.tick)
   }
 }
 
@@ -96,7 +95,7 @@ proof fn stamps_never_go_back(fuser: Fuser, stream: Stream, next: Frame) {
 
   // An earlier tick is certain by the time that a later one is.
   prove every frame in stream.frames { frame.emitted_at <= next.emitted_at } by {
-    ticks.times_never_repeat(fuser.rate, frame.tick, next.tick)
+    ticks.times_never_repeat(fuser.settings.rate, frame.tick, next.tick)
   }
 }
 
@@ -105,11 +104,16 @@ proof fn agree_on_certainty(fuser: Fuser, stream: Stream) {
   claim every tick: Int, now: Int {
     fuser.is_certain(tick, now) == stream.is_certain(tick, now)
   } by {
-    spec time = tick_time(fuser.rate, tick)
+    spec time = tick_time(fuser.settings.rate, tick)
     agree_on_both_sides(fuser.feeds, stream.log, time)
     prove every sensor, feed in fuser.feeds {
-      feed.is_certain(time, now)
-        == is_settled(stream.log, stream.max_gap, sensor, time, now - feed.lateness.micros())
+      feed.is_certain(time, now) == is_settled(
+        stream.log,
+        stream.settings.max_gap,
+        sensor,
+        time,
+        now - feed.lateness.micros(),
+      )
     } by {
       track_has_every_sample(fuser.feeds, stream.log, sensor)
     }
@@ -149,7 +153,7 @@ proof fn last_rows_match_the_log(fuser: Fuser, stream: Stream) {
   prove every frame in stream.frames {
     every sensor in 0..fuser.feeds.size {
       pose = latest_pose(frame, sensor, stream.revisions)
-      is_row_in(stream.log, stream.max_gap, sensor, frame.time, pose)
+      is_row_in(stream.log, stream.settings.max_gap, sensor, frame.time, pose)
     }
   } by {
     agree_on_a_pose(
@@ -165,14 +169,14 @@ proof fn last_rows_match_the_log(fuser: Fuser, stream: Stream) {
 // The log spans the first tick and the last, and so every time between them.
 proof fn stream_stays_near_samples(fuser: Fuser, stream: Stream) {
   require is_in_step(fuser, stream)
-  require has_no_long_silence(stream.log, stream.max_gap, stream.sensors.size)
+  require has_no_long_silence(stream.log, stream.settings.max_gap, stream.sensors.size)
   claim stream.crosses_no_long_silence()
 
   if (stream.frames.first(), stream.frames.last()) is (some(first), some(last)) {
     emitted_tick_is_spanned(fuser, stream, first.tick)
     emitted_tick_is_spanned(fuser, stream, last.tick)
     prove every time in first.time..=last.time {
-      is_spanned(stream.log, stream.max_gap, stream.sensors.size, time)
+      is_spanned(stream.log, stream.settings.max_gap, stream.sensors.size, time)
     }
   }
 }
@@ -180,9 +184,14 @@ proof fn stream_stays_near_samples(fuser: Fuser, stream: Stream) {
 proof fn emitted_tick_is_spanned(fuser: Fuser, stream: Stream, tick: Int) {
   require has_same_setup(fuser, stream), has_same_samples(fuser.feeds, stream.log)
   require fuser.first_tick <= tick < fuser.next_tick
-  claim is_spanned(stream.log, stream.max_gap, stream.sensors.size, tick_time(fuser.rate, tick))
+  claim is_spanned(
+    stream.log,
+    stream.settings.max_gap,
+    stream.sensors.size,
+    tick_time(fuser.settings.rate, tick),
+  )
 
-  agree_on_both_sides(fuser.feeds, stream.log, tick_time(fuser.rate, tick))
+  agree_on_both_sides(fuser.feeds, stream.log, tick_time(fuser.settings.rate, tick))
 }
 
 proof fn poses_after_tick(feeds: [Feed], frames: [Frame], revisions: [Revision], next: Frame) {

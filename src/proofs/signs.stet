@@ -53,20 +53,20 @@ proof fn row_is_signed(
 ) {
   require 0 <= sensor < fuser.curves.size, are_ticks_from(fuser.first_tick, frames)
   require fuser.first_tick <= tick <= min(fuser.first_tick + frames.size, fuser.next_tick)
-  require has_sign(fuser.is_continuous, fuser.curves[sensor], tick, row)
+  require has_sign(fuser.settings.is_continuous, fuser.curves[sensor], tick, row)
   require every frame in frames {
     frame.tick >= tick
       or has_sign(
-        fuser.is_continuous,
+        fuser.settings.is_continuous,
         fuser.curves[sensor],
         frame.tick,
         latest_pose(frame, sensor, revisions),
       )
   }
 
-  claim is_signed_in(frames, revisions, fuser.is_continuous, sensor, tick, row)
+  claim is_signed_in(frames, revisions, fuser.settings.is_continuous, sensor, tick, row)
 
-  if fuser.is_continuous {
+  if fuser.settings.is_continuous {
     // The stream and the curve have the same pose before this tick.
     curve_starts_with_the_stream(fuser, sensor)
     agree_on_pose_before(fuser.curves[sensor], fuser.first_tick, frames, revisions, sensor, tick)
@@ -76,13 +76,13 @@ proof fn row_is_signed(
 
 proof fn last_rows_are_signed(fuser: Fuser, frames: [Frame], revisions: [Revision]) {
   require has_same_ticks(fuser, frames),
-    has_same_signs(fuser.is_continuous, fuser.curves, frames, revisions)
+    has_same_signs(fuser.settings.is_continuous, fuser.curves, frames, revisions)
   claim every frame in frames {
     every sensor in 0..fuser.curves.size {
       is_signed_in(
         frames,
         revisions,
-        fuser.is_continuous,
+        fuser.settings.is_continuous,
         sensor,
         frame.tick,
         latest_pose(frame, sensor, revisions),
@@ -108,17 +108,17 @@ proof fn signs_after_tick(
   revisions: [Revision],
   next: Frame,
 ) {
-  require has_same_signs(fuser.is_continuous, earlier, frames, revisions)
+  require has_same_signs(fuser.settings.is_continuous, earlier, frames, revisions)
   require are_same_but_at(earlier, fuser.curves, next.tick), count_for(next.tick, revisions) == 0
   require are_ticks_from(fuser.first_tick, frames), next.tick == fuser.first_tick + frames.size
   require next.tick < fuser.next_tick, next.poses.size == fuser.curves.size
   require every sensor, pose in next.poses {
-    has_sign(fuser.is_continuous, fuser.curves[sensor], next.tick, pose)
+    has_sign(fuser.settings.is_continuous, fuser.curves[sensor], next.tick, pose)
   }
 
-  claim has_same_signs(fuser.is_continuous, fuser.curves, frames + [next], revisions)
+  claim has_same_signs(fuser.settings.is_continuous, fuser.curves, frames + [next], revisions)
   claim every sensor, pose in next.poses {
-    is_signed_in(frames, revisions, fuser.is_continuous, sensor, next.tick, pose)
+    is_signed_in(frames, revisions, fuser.settings.is_continuous, sensor, next.tick, pose)
   } by {
     row_is_signed(fuser, frames, revisions, sensor, next.tick, pose)
   }
@@ -176,19 +176,19 @@ proof fn revision_is_signed(
   position: Int,
 ) {
   require has_same_ticks(fuser, frames),
-    has_same_signs(fuser.is_continuous, fuser.curves, frames, past + batch)
+    has_same_signs(fuser.settings.is_continuous, fuser.curves, frames, past + batch)
   require 0 <= position < batch.size, batch[position].sensor < fuser.curves.size
   require fuser.first_tick <= batch[position].tick < fuser.next_tick
   require every revision in batch[position..] { revision.tick >= batch[position].tick }
 
   spec next = batch[position]
 
-  require has_sign(fuser.is_continuous, fuser.curves[next.sensor], next.tick, next.pose)
+  require has_sign(fuser.settings.is_continuous, fuser.curves[next.sensor], next.tick, next.pose)
 
   claim is_signed_in(
     frames,
     past + batch[..position],
-    fuser.is_continuous,
+    fuser.settings.is_continuous,
     next.sensor,
     next.tick,
     next.pose,
