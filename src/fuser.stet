@@ -7,6 +7,7 @@ part proofs/fuser
 import ./curve { Curve, Point, has_none_before, is_in_tick_order }
 import ./orientation { Pose }
 import ./settings { Settings }
+import ./span { Span, widened }
 import ./ticks { Rate, Time, tick_time }
 import ./track { Sample, Track, is_bridged }
 
@@ -22,10 +23,6 @@ pub data Frame { tick: Int, time: Int, emitted_at: Int, waited_for: Size, poses:
 // A new pose for one sensor at a tick. A tick's revisions count from 1, whichever sensors they're
 // for.
 pub data Revision { tick: Int, time: Int, emitted_at: Int, number: Int, sensor: Size, pose: Pose }
-
-data Span { first: Int, last: Int }
-
-fn Span.has(self, time: Int) -> Bool { @first <= time <= @last }
 
 pub type Fuser {
   pub readonly settings: Settings,
@@ -299,8 +296,7 @@ pub fn Fuser.receive(edit self, sensor: Size, sample: Sample) -> List<Revision> 
 
   prove every change in changes { from < to and from <= change.tick < @next_tick }
 
-  span = @covered else Span { first: sample.time, last: sample.time }
-  @covered = Span { first: min(span.first, sample.time), last: max(span.last, sample.time) }
+  @covered = widened(@covered, sample.time)
   @last_arrival = @clock
 
   var revisions = List<Revision>()

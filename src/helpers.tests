@@ -1,9 +1,11 @@
 // What the other test files share.
 import random
 import server/scenarios { CommandResult, run_command }
+import ./arrival_log
 import ./main
 import ./orientation { Orientation, Pose }
 import ./pose_stream
+import ./replay { Arrival, Sensor }
 
 // These are spelled apart from the reader's own, so that a slip there shows.
 pub const columns: List<Text> = ["arrival_us", "sensor", "event_us", "w", "x", "y", "z"]
@@ -68,4 +70,17 @@ pub fn untidy_line(edit rng: random.Rng, cells: [Text]) -> Text {
   }
 
   line + pick(edit rng, ["\n", "\r\n"])
+}
+
+pub fn read_for_a_leg(text: Str) -> List<Arrival> {
+  arrival_log.read(text, [
+    Sensor { name: "hip", lateness: 1ms },
+    Sensor { name: "knee", lateness: 2ms },
+  ])
+}
+
+// Returns why the log is refused, or "none" if it's read.
+pub fn complaint(text: Str) -> Text {
+  _ = read_for_a_leg(text) catch e { return "{e}" }
+  "none"
 }

@@ -3,6 +3,7 @@ import cli
 import io
 import system
 import ./arrival_log
+import ./clocks
 import ./finality { Finality }
 import ./fuser { Lateness }
 import ./missing { Missing }
@@ -74,7 +75,7 @@ fn read_log(log: cli.FileOrDash, sensors: [Sensor], max_gap: MaxGap?) -> Recordi
     fail Stop { failure: :bad_log, message: "{e}" }
   }
 
-  arrival_log.check_event_times(arrivals, max_gap, sensors.size) catch e {
+  clocks.refuse_long_silence(arrivals, max_gap, sensors.size) catch e {
     fail Stop { failure: :bad_log, message: "{e}" }
   }
 

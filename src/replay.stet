@@ -56,7 +56,7 @@ pub fn replay<E>(
   // The last row for each tick and sensor is the one that the whole log gives.
   claim if succeeds { result.is_up_to_date() }
 
-  // A wild time can't make the stream run on through years with no samples.
+  // A clock that hadn't been set can't make the stream run on through years with no samples.
   claim if succeeds { result.crosses_no_long_silence() }
 
   var fuser = Fuser.new(settings, sensors.map(sensor => sensor.lateness))

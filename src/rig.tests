@@ -314,11 +314,11 @@ fn Rig.seems_restarted(self, position: Size) -> Bool {
 }
 
 // Returns the first two neighbouring event times that are too far apart.
-fn Rig.wild_times(self) -> (Int, Int)? {
+fn Rig.long_silence(self) -> (Int, Int)? {
   events = @lines.map(line => line.event)
   for earlier in events.sorted() {
     later = try events.filter(event => event > earlier).min()
-    is_wild = if @max_gap is some(gap) {
+    counts = if @max_gap is some(gap) {
       later - earlier > gap
     } else {
       List
@@ -326,7 +326,7 @@ fn Rig.wild_times(self) -> (Int, Int)? {
         .all(sensor => neighbours(@lines, sensor, earlier + 1) is not none)
     }
 
-    if is_wild and later - earlier > 1h.micros() { return (earlier, later) }
+    if counts and later - earlier > 1h.micros() { return (earlier, later) }
   }
 
   none
@@ -344,7 +344,7 @@ fn Rig.expect_same_as_model(self) -> Int {
     return Rig { ..self, lines: @lines.sorted_by(line => line.arrival) }.expect_same_as_model()
   }
 
-  if @wild_times() is some((earlier, later)) {
+  if @long_silence() is some((earlier, later)) {
     expect result.exit_code == 1 and result.stdout == ""
     expect result.stderr.starts_with("posefuse: the event times {earlier} and {later} are ")
     return 0
@@ -398,7 +398,7 @@ test "a rig's stream matches the model at each rate on each clock, with plenty o
 }
 
 // The gap is often just that between two samples. At the slowest rates, it has to be long enough
-// for no time to be wild, and a sensor is only missing before its first sample and after its last.
+// to allow any silence, and a sensor is only missing before its first sample and after its last.
 fn Rig.with_max_gap(self, edit rng: random.Rng) -> Rig {
   period = trillion / @microhertz
   (one, other) = (@lines[rng.below(@lines.size)], @lines[rng.below(@lines.size)])

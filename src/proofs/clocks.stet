@@ -1,5 +1,5 @@
 // Says why looking at neighbouring event times finds every long silence, and nothing else.
-part of arrival_log
+part of clocks
 
 spec fn are_sorted_times_of(times: [Time], log: [Arrival]) -> Bool {
   (every arrival in log { times.has(arrival.sample.time) })
@@ -13,11 +13,13 @@ spec fn is_event_time(log: [Arrival], time: Int) -> Bool {
   any arrival in log { arrival.sample.time == time }
 }
 
-spec fn are_ends_of(firsts: [Int], lasts: [Int], log: [Arrival], sensor_count: Int) -> Bool {
-  firsts.size == sensor_count and lasts.size == sensor_count and every sensor in 0..sensor_count {
+spec fn are_spans_of(spans: [Span?], log: [Arrival], sensor_count: Int) -> Bool {
+  spans.size == sensor_count and every sensor in 0..sensor_count {
     every time: Time {
-      (firsts[sensor] <= time) == has_sample(log, sensor, -ticks.max_time, time)
-        and (lasts[sensor] >= time) == has_sample(log, sensor, time, ticks.max_time)
+      (spans[sensor] is some(span) and span.first <= time)
+          == has_sample(log, sensor, -ticks.max_time, time)
+        and (spans[sensor] is some(span) and span.last >= time)
+          == has_sample(log, sensor, time, ticks.max_time)
     }
   }
 }
