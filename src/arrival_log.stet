@@ -10,6 +10,7 @@ data Row { arrival_us: Time, sensor: Text, event_us: Time, w: F64, x: F64, y: F6
 Row is csv.Csv
 
 pub type Problem =
+  | not_utf8
   | missing_column(Text)
   | repeated_column(Text)
   | unknown_sensor(line: Int, name: Text)
@@ -18,6 +19,7 @@ pub type Problem =
 pub Problem is Shown {
   fn text(self) -> LogLine {
     match self {
+      :not_utf8 => "the log isn't UTF-8"
       :missing_column(name) => "the log has no column named {name}"
       :repeated_column(name) => "the log has more than one column named {name}"
       :unknown_sensor(line, name) => "the sensor {name} has no --lateness, on line {line}"

@@ -12,6 +12,26 @@ pub const columns: List<Text> = ["arrival_us", "sensor", "event_us", "w", "x", "
 pub const log_header: Text = columns.join(",") + "\n"
 
 pub const small_log: Str = embed "../examples/small.csv"
+pub const small_options = "--rate 100 --lateness hip=5ms --lateness knee=15ms"
+
+pub const small_stream = """
+  emitted_us,tick,tick_us,revision,sensor,w,x,y,z
+  15000,0,0,0,hip,1.000000000,0.000000000,0.000000000,0.000000000
+  15000,0,0,0,knee,1.000000000,0.000000000,0.000000000,0.000000000
+  35000,1,10000,0,hip,0.948683298,0.000000000,0.000000000,0.316227766
+  35000,1,10000,0,knee,0.894427191,0.447213595,0.000000000,0.000000000
+  35000,2,20000,0,hip,0.800000000,0.000000000,0.000000000,0.600000000
+  35000,2,20000,0,knee,0.600000000,0.800000000,0.000000000,0.000000000
+  60000,1,10000,1,hip,1.000000000,0.000000000,0.000000000,0.000000000
+
+  """
+
+pub const small_summary = """
+  3 ticks from 0 to 20000 us, and 1 revision
+  hip: 3 samples from 0 to 20000 us, 1 late (promised 5 ms, slowest 50 ms)
+  knee: 2 samples from 0 to 20000 us, 0 late (promised 15 ms, slowest 11 ms)
+
+  """
 
 // Returns a rotation about the z axis.
 pub fn turned(degrees: F64) -> Orientation {
