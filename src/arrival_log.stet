@@ -9,6 +9,8 @@ import ./track { Sample }
 data Row { arrival_us: Time, sensor: Text, event_us: Time, w: F64, x: F64, y: F64, z: F64 }
 Row is csv.Csv
 
+pub const column_names: List<Text> = csv.column_names<Row>()
+
 pub type Problem =
   | not_utf8
   | missing_column(Text)
@@ -82,7 +84,7 @@ pub fn begins_with_header<E>(next_line: fn() -> List<u8>? fails E) -> Bool {
     if add_line(edit reader, line.utf8_lossy()) is :invalid(_) { return false }
   }
 
-  csv.column_names<Row>().all(name => count_columns(reader.names, name) > 0)
+  column_names.all(name => count_columns(reader.names, name) > 0)
 }
 
 fn new_reader() -> csv.LineReader {
@@ -107,7 +109,7 @@ fn count_columns(headings: [Text], name: Str) -> Int {
 
 // Other columns may share a name, since they aren't read.
 fn check_header(headings: [Text]) {
-  for name in csv.column_names<Row>() {
+  for name in column_names {
     count = count_columns(headings, name)
     if count == 0 { fail Problem.missing_column(name) }
     if count > 1 { fail Problem.repeated_column(name) }

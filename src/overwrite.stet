@@ -52,13 +52,16 @@ const usual_header_bytes = 100_000
 pub fn holds_log(path: Path) -> Bool {
   if io.stat(path)?.kind != :file { return false }
   file = io.open(path) catch io.Error { reason: :denied, .. } { return false }
-  var start = file.reader(max_bytes: usual_header_bytes)
-  has_header = arrival_log.begins_with_header(() => start.read_line())
-  if start.position() < usual_header_bytes { return has_header }
-
-  // A header may be any length, but a huge file with no line breaks needn't be held in memory.
-  var whole = file.reader()
-  file_contains(file, "arrival_us") and arrival_log.begins_with_header(() => whole.read_line())
+  var reader = file.reader(), limit = usual_header_bytes
+  arrival_log.begins_with_header(() => {
+    reader.read_line(max(limit - reader.position(), 0)) catch io.Error { reason: :too_large, .. } {
+      // A header may be any length, but a huge file with no line breaks needn't be held in memory.
+      // So the rest is taken only once a search has shown that it could be a header.
+      if not file_contains(file, arrival_log.column_names[0]) { return none }
+      limit = Size.largest()
+      reader.read_line()
+    }
+  })
 }
 
 fn file_contains(file: io.File, word: Str) -> Bool {
