@@ -113,10 +113,7 @@ fn run(options: Options) {
     }
   }
 
-  io.print_error(summary.lines(sensors, arrivals, missing).join("\n"))
-  if may_be_cut {
-    io.print_error("warning: the last row has no line ending, and may be cut short")
-  }
+  io.print_error(summary.lines(sensors, arrivals, missing, may_be_cut).join("\n"))
 }
 
 fn main() -> u8 {

@@ -32,7 +32,13 @@ pub fn Summary.headline(self) -> Text {
 }
 
 // Has a line for each sensor after the headline. Their spans show which one cut the stream short.
-pub fn Summary.lines(self, sensors: [Sensor], arrivals: [Arrival], missing: Missing) -> List<Text> {
+pub fn Summary.lines(
+  self,
+  sensors: [Sensor],
+  arrivals: [Arrival],
+  missing: Missing,
+  may_be_cut: Bool,
+) -> List<Text> {
   var lines: List<Text> = [@headline()]
   for position, own in by_sensor(sensors, arrivals) {
     var line = describe(sensors[position], own)
@@ -42,6 +48,10 @@ pub fn Summary.lines(self, sensors: [Sensor], arrivals: [Arrival], missing: Miss
     }
 
     lines.push(line)
+  }
+
+  if may_be_cut {
+    lines.push("warning: the last row has no line ending, and may be cut short")
   }
 
   lines
