@@ -4,20 +4,17 @@ must only panic explicitly
 
 part proofs/fuser
 
+import ./blame { Blame }
 import ./curve { Curve, Point, has_none_before, is_in_tick_order }
+import ./feed { Feed, Lateness, is_late }
 import ./orientation { Pose }
 import ./settings { Settings }
 import ./span { Span, widened }
-import ./ticks { Rate, Time, tick_time }
+import ./ticks { Rate, tick_time }
 import ./track { Sample, Track, is_bridged }
 
-// The longest that a sensor promises to take, from a sample's event time to its arrival.
-pub type Lateness = Duration where it >= 0s, "can't be negative"
-
-pub data Feed { lateness: Lateness, track: Track }
-
 // A tick as it's first emitted, with a pose for each sensor that isn't missing. `waited_for` is the
-// sensor whose neighbours were the last to become certain, or whose sample ended the rig's silence.
+// sensor that the timeline blames for its wait.
 pub data Frame { tick: Int, time: Int, emitted_at: Int, waited_for: Size, poses: List<Pose?> }
 
 // A new pose for one sensor at a tick. A tick's revisions count from 1, whichever sensors they're
@@ -31,8 +28,6 @@ pub type Fuser {
   pub readonly curves: List<Curve>,
   // The earliest and latest event times that have arrived, from any sensor.
   covered: Span? = none,
-  // What was covered until the samples at `last_arrival` came.
-  covered_earlier: Span? = none,
   // Nothing more can arrive before this time, though it still can at this time.
   pub readonly clock: Int = -ticks.max_time,
   pub readonly last_arrival: Int = -ticks.max_time,
@@ -40,13 +35,12 @@ pub type Fuser {
   pub readonly first_tick: Int = 0,
   pub readonly next_tick: Int = 0,
   revisions_by_tick: Map<Int, Int> = Map(),
-  // For each sensor that had a late sample at `last_arrival`, what was certain for it until then.
-  late_sensors: Map<Size, Span?> = Map(),
+  blame: Blame,
 }
   claim every method { @settings == old @settings }
   claim @feeds.size > 0 and @first_tick <= @next_tick
   claim -ticks.max_time <= @last_arrival <= @clock
-  claim every sensor, _ in @late_sensors { sensor < @feeds.size }
+  claim @blame.sensor_count == @feeds.size
   claim every tick, _ in @revisions_by_tick { @first_tick <= tick < @next_tick }
   claim every feed in @feeds { feed.track.max_gap == @settings.max_gap }
   claim @curves.size == @feeds.size
@@ -84,59 +78,6 @@ pub spec fn is_covered(feeds: [Feed], time: Int) -> Bool {
     and any feed in feeds { feed.track.has_between(time, ticks.max_time) }
 }
 
-// True if, once `now` has passed, any sample that would change the sensor's row at `time` has
-// broken its promise. With no longest gap, the row can't be empty, so that takes a sample on each
-// side.
-pub spec fn Feed.is_certain(self, time: Int, now: Int) -> Bool {
-  horizon = now - @lateness.micros()
-  if @track.max_gap is some(gap) {
-    time <= horizon
-      and (@track.has_between(time, horizon)
-        or not @track.has_between(horizon - gap.micros() + 1, time))
-  } else {
-    @track.has_by(time) and @track.has_between(time, horizon)
-  }
-}
-
-// Returns none while it needs a neighbour that hasn't arrived.
-fn Feed.certain_from(self, time: Int) -> Int? {
-  require time <= 2 * ticks.max_time
-  claim every now: Int {
-    @is_certain(time, now) == (result is some(from) and from <= now)
-  }
-
-  (try @last_time_that_matters(time)) + @lateness.micros()
-}
-
-// Returns the latest event time at which one more sample could change the row at `time`.
-fn Feed.last_time_that_matters(self, time: Int) -> Int? {
-  (before, after) = (@track.at_or_before(time)?.time, @track.at_or_after(time)?.time)
-  gap = @track.max_gap else return if before is none { none } else { after }
-  reach = if before is some(previous) { max(time, previous + gap.micros()) } else { time }
-  if after is some(next) { min(next, reach) } else { reach }
-}
-
-// Returns the event times that are certain once `now` has passed.
-fn Feed.certain_span(self, now: Int) -> Span? {
-  require now >= -2 * ticks.max_time
-  claim every time: Int {
-    @is_certain(time, now) == (result is some(span) and span.has(time))
-  }
-
-  horizon = now - @lateness.micros()
-  if @track.max_gap is some(gap) {
-    if @track.at_or_before(horizon) is some(last) and last.time + gap.micros() > horizon {
-      return Span { first: Int.min_value(), last: last.time }
-    }
-
-    return Span { first: Int.min_value(), last: horizon }
-  }
-
-  first = try @track.at_or_after(-ticks.max_time)
-  last = try @track.at_or_before(horizon)
-  Span { first: first.time, last: last.time }
-}
-
 // Sensors are known by their positions in `promises`.
 pub fn Fuser.new(settings: Settings, promises: [Lateness]) -> Fuser {
   require promises.size > 0
@@ -148,7 +89,8 @@ pub fn Fuser.new(settings: Settings, promises: [Lateness]) -> Fuser {
   }
 
   feeds = promises.map(lateness => Feed { lateness, track: Track.new(settings.max_gap) })
-  Fuser { settings, feeds, curves: promises.map(_ => Curve.new()) }
+  blame = Blame.new(feeds.size, has_max_gap: settings.max_gap is not none)
+  Fuser { settings, feeds, curves: promises.map(_ => Curve.new()), blame }
 }
 
 pub fn Fuser.has_started(self) -> Bool { @first_tick < @next_tick }
@@ -178,24 +120,6 @@ pub spec fn Fuser.revision_count(self, tick: Int) -> Int { @revisions_by_tick.ge
 // True if `row` has the sign that the fuser now gives this tick.
 pub spec fn has_sign(is_continuous: Bool, curve: Curve, tick: Int, row: Pose?) -> Bool {
   if is_continuous { row == curve.at(tick) } else { row == row?.standard() }
-}
-
-// True if a sample with this event time breaks its promise by arriving at `now`.
-pub fn is_late(time: Time, lateness: Lateness, now: Int) -> Bool {
-  claim result == (now - time > lateness.micros())
-
-  now > time + lateness.micros()
-}
-
-proof fn only_late_samples_reach_what_is_certain(
-  feed: Feed,
-  time: Int,
-  newcomer: Sample,
-  now: Int,
-) {
-  claim if feed.is_certain(time, now - 1) and feed.track.is_in_reach(time, newcomer) {
-    is_late(newcomer.time, feed.lateness, now)
-  }
 }
 
 // Takes in a sample that arrives at the clock's time, and revises the emitted ticks that it
@@ -270,14 +194,8 @@ pub fn Fuser.receive(edit self, sensor: Size, sample: Sample) -> List<Revision> 
       or (is_late(sample.time, @feeds[sensor].lateness, @clock) and sample.time < time)
   }
 
-  if @last_arrival < @clock {
-    @late_sensors.clear()
-    @covered_earlier = @covered
-  }
-
-  if is_late(sample.time, @feeds[sensor].lateness, @clock) and not @late_sensors.has(sensor) {
-    @late_sensors[sensor] = @feeds[sensor].certain_span(@clock - 1)
-  }
+  if @last_arrival < @clock { @blame.start_moment(@covered) }
+  @blame.note_sample(sensor, @feeds[sensor], sample.time, @clock)
 
   proof if @has_started() { emitted_ticks_are_in_range(old self) }
   (from, to) = @ticks_in_reach(sensor, sample)
@@ -506,15 +424,7 @@ pub fn Fuser.emit(edit self) -> Frame? {
     proof curves_after_tick(old self, @curves, tick, poses)
   }
 
-  waited_for = if certain_from <= @last_arrival and @silence_ended_by(time) is some(sensor) {
-    sensor
-  } else if certain_from < @last_arrival {
-    // A late sample can make a tick certain at a time that has already gone by.
-    @late_sensor_for(time) else slowest
-  } else {
-    slowest
-  }
-
+  waited_for = @blame.waited_for(@feeds, time, slowest, certain_from, @last_arrival)
   Frame { tick, time, emitted_at: max(certain_from, @last_arrival), waited_for, poses }
 }
 
@@ -534,27 +444,6 @@ fn append_to_curves(edit curves: [Curve], tick: Int, edit poses: [Pose?]) {
   for sensor in 0..poses.size {
     if poses[sensor] is some(pose) { poses[sensor] = curves[sensor].append(tick, pose) }
   }
-}
-
-// If the rig lacked a sample on one side of `time` until `last_arrival`, returns a sensor that sent
-// one. With no longest gap, a tick waits for each sensor, and never just for the rig.
-fn Fuser.silence_ended_by(self, time: Int) -> Size? {
-  if @settings.max_gap is none { return none }
-  if @covered_earlier is some(span) and time <= span.last {
-    if span.has(time) { return none }
-    return @feeds.find_where(feed => feed.track.at_or_before(time) is not none)
-  }
-
-  @feeds.find_where(feed => feed.track.at_or_after(time) is not none)
-}
-
-// Returns a sensor for which `time` wasn't certain until a late sample came, at `last_arrival`.
-fn Fuser.late_sensor_for(self, time: Int) -> Size? {
-  for sensor, certain in @late_sensors {
-    if not (certain?.has(time) else false) { return sensor }
-  }
-
-  none
 }
 
 // Returns the first tick that has a sample at or before it, going by those so far. With no longest

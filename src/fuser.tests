@@ -1,4 +1,5 @@
 import ./helpers { turned }
+import ./ticks { Time }
 import ./track { MaxGap }
 
 // Has a tick every 100 microseconds.

@@ -5,8 +5,8 @@ import io
 import system
 import ./arrival_log
 import ./clocks
+import ./feed { Lateness }
 import ./finality { Finality }
-import ./fuser { Lateness }
 import ./missing { Missing }
 import ./overwrite { Files, WouldOverwrite, holds_log, refuse_overwriting }
 import ./pose_stream

@@ -4,9 +4,9 @@ must only panic explicitly
 part proofs/replay, proofs/promptness, proofs/signs
 
 import ./curve { Curve, never_jumps }
+import ./feed { Feed, Lateness, is_late }
 import ./fuser {
-  Feed, Frame, Fuser, Lateness, Revision, are_same_but_at, curve_starts_with_the_stream, has_sign,
-  is_covered, is_late,
+  Frame, Fuser, Revision, are_same_but_at, curve_starts_with_the_stream, has_sign, is_covered,
 }
 import ./orientation { Pose }
 import ./settings { Settings }

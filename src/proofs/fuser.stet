@@ -73,6 +73,17 @@ spec fn is_reach_of(fuser: Fuser, sensor: Size, newcomer: Sample, from: Int, to:
     }
 }
 
+proof fn only_late_samples_reach_what_is_certain(
+  feed: Feed,
+  time: Int,
+  newcomer: Sample,
+  now: Int,
+) {
+  claim if feed.is_certain(time, now - 1) and feed.track.is_in_reach(time, newcomer) {
+    is_late(newcomer.time, feed.lateness, now)
+  }
+}
+
 // This covers the ticks after the sample's reach too, since it may flip their signs.
 proof fn on_time_samples_reach_only_what_is_uncertain(
   fuser: Fuser,
