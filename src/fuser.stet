@@ -5,13 +5,13 @@ must only panic explicitly
 part proofs/fuser
 
 import ./blame { Blame }
-import ./curve { Curve, Point, has_none_before, is_in_tick_order }
-import ./feed { Feed, Lateness, is_late }
+import ./curve { Point }
+import ./feed { Feed, Lateness, curve_after_tick, is_late, start_in_reach }
 import ./orientation { Pose }
 import ./settings { Settings }
 import ./span { Span, widened }
-import ./ticks { Rate, tick_time }
-import ./track { Sample, Track, is_bridged }
+import ./ticks { Rate, TickRange, tick_time }
+import ./track { Sample }
 
 // A tick as it's first emitted, with a pose for each sensor that isn't missing. `waited_for` is the
 // sensor that the timeline blames for its wait.
@@ -24,8 +24,6 @@ pub data Revision { tick: Int, time: Int, emitted_at: Int, number: Int, sensor: 
 pub type Fuser {
   pub readonly settings: Settings,
   pub readonly feeds: List<Feed>,
-  // There's one for each sensor, which stays empty unless `is_continuous`.
-  pub readonly curves: List<Curve>,
   // The earliest and latest event times that have arrived, from any sensor.
   covered: Span? = none,
   // Nothing more can arrive before this time, though it still can at this time.
@@ -42,11 +40,8 @@ pub type Fuser {
   claim -ticks.max_time <= @last_arrival <= @clock
   claim @blame.sensor_count == @feeds.size
   claim every tick, _ in @revisions_by_tick { @first_tick <= tick < @next_tick }
-  claim every feed in @feeds { feed.track.max_gap == @settings.max_gap }
-  claim @curves.size == @feeds.size
-  claim if @settings.is_continuous {
-    are_curves_of(@curves, @feeds, @settings.rate, @first_tick, @next_tick)
-  }
+  claim every feed in @feeds { feed.is_set_up_for(@settings) }
+  claim have_curves_for(@feeds, @settings.rate, @first_tick, @next_tick)
   claim if @covered is some(span) { is_span_of(span, @feeds) }
   claim if @covered is none {
     every feed in @feeds { not feed.track.has_by(ticks.max_time) }
@@ -88,23 +83,20 @@ pub fn Fuser.new(settings: Settings, promises: [Lateness]) -> Fuser {
     every time: Int { not feed.track.has(time) }
   }
 
-  feeds = promises.map(lateness => Feed { lateness, track: Track.new(settings.max_gap) })
+  feeds = promises.map(lateness => Feed.new(settings, lateness))
   blame = Blame.new(feeds.size, has_max_gap: settings.max_gap is not none)
-  Fuser { settings, feeds, curves: promises.map(_ => Curve.new()), blame }
+  Fuser { settings, feeds, blame }
 }
 
 pub fn Fuser.has_started(self) -> Bool { @first_tick < @next_tick }
 
+pub fn Fuser.emitted(self) -> TickRange {
+  TickRange { rate: @settings.rate, first: @first_tick, next: @next_tick }
+}
+
 pub spec fn Fuser.is_certain(self, tick: Int, now: Int) -> Bool {
   time = tick_time(@settings.rate, tick)
   is_covered(@feeds, time) and every feed in @feeds { feed.is_certain(time, now) }
-}
-
-proof fn emitted_ticks_are_in_range(fuser: Fuser) {
-  require fuser.has_started()
-  claim every tick in fuser.first_tick..=fuser.next_tick {
-    ticks.is_in_range(fuser.settings.rate, tick)
-  }
 }
 
 // Says that everything which arrives before `time` has been received.
@@ -117,9 +109,15 @@ pub fn Fuser.wait_until(edit self, time: Int) {
 
 pub spec fn Fuser.revision_count(self, tick: Int) -> Int { @revisions_by_tick.get(tick) else 0 }
 
-// True if `row` has the sign that the fuser now gives this tick.
-pub spec fn has_sign(is_continuous: Bool, curve: Curve, tick: Int, row: Pose?) -> Bool {
-  if is_continuous { row == curve.at(tick) } else { row == row?.standard() }
+pub spec fn are_same_but_for(earlier: [Feed], later: [Feed], sensor: Int) -> Bool {
+  later.size == earlier.size
+    and 0 <= sensor < later.size
+    and every other in 0..later.size { other == sensor or identical(later[other], earlier[other]) }
+}
+
+pub spec fn are_same_but_at(earlier: [Feed], later: [Feed], tick: Int) -> Bool {
+  later.size == earlier.size
+    and every sensor, feed in later { feed.is_same_but_at(earlier[sensor], tick) }
 }
 
 // Takes in a sample that arrives at the clock's time, and revises the emitted ticks that it
@@ -129,13 +127,8 @@ pub fn Fuser.receive(edit self, sensor: Size, sample: Sample) -> List<Revision> 
   claim terminates
   claim @clock == old @clock and @last_arrival == @clock
   claim @first_tick == old @first_tick and @next_tick == old @next_tick
-  claim @feeds.size == old @feeds.size
+  claim are_same_but_for(old @feeds, @feeds, sensor)
   claim @feeds[sensor].lateness == old @feeds[sensor].lateness
-  claim every other in 0..@feeds.size {
-    other == sensor
-      or (identical(@feeds[other], old @feeds[other])
-        and identical(@curves[other], old @curves[other]))
-  }
 
   // The sensor has the new sample, and its others stay as they were.
   claim @feeds[sensor].track.is_with((old self).feeds[sensor].track, sample)
@@ -159,23 +152,19 @@ pub fn Fuser.receive(edit self, sensor: Size, sample: Sample) -> List<Revision> 
   claim every revision in result {
     revision.sensor == sensor
       and @feeds[sensor].track.gives(revision.time, revision.pose)
-      and has_sign(@settings.is_continuous, @curves[sensor], revision.tick, revision.pose)
-      and if @settings.is_continuous {
-        (old self).curves[sensor].at(revision.tick) != revision.pose
-      } else {
-        not (old self).feeds[sensor].track.gives(revision.time, revision.pose)
-      }
+      and @feeds[sensor].has_sign(revision.tick, revision.pose)
+      and (old self).feeds[sensor].is_changed_by(revision.tick, revision.time, revision.pose)
   }
 
   // An emitted tick that isn't revised hasn't changed.
   claim every tick in @first_tick..@next_tick {
     result.any(revision => revision.tick == tick)
       or (@revision_count(tick) == (old self).revision_count(tick)
-        and @feeds[sensor].track.is_unchanged_at(
-          (old self).feeds[sensor].track,
+        and @feeds[sensor].is_unchanged_at(
+          (old self).feeds[sensor],
+          tick,
           tick_time(@settings.rate, tick),
-        )
-        and @curves[sensor].at(tick) == (old self).curves[sensor].at(tick))
+        ))
   }
 
   // A sample that keeps its promise never changes a tick that's certain, or one that's after it.
@@ -194,25 +183,14 @@ pub fn Fuser.receive(edit self, sensor: Size, sample: Sample) -> List<Revision> 
       or (is_late(sample.time, @feeds[sensor].lateness, @clock) and sample.time < time)
   }
 
+  proof emitted_ticks_are_in_range(self)
+  emitted = @emitted()
   if @last_arrival < @clock { @blame.start_moment(@covered) }
   @blame.note_sample(sensor, @feeds[sensor], sample.time, @clock)
 
-  proof if @has_started() { emitted_ticks_are_in_range(old self) }
-  (from, to) = @ticks_in_reach(sensor, sample)
-  proof on_time_samples_reach_only_what_is_uncertain(old self, sensor, sample, from, to)
-
-  edit track = @feeds[sensor].track
-  changes = if @settings.is_continuous {
-    add_to_curve(edit @curves[sensor], edit track, @settings.rate, sample, from, to)
-  } else {
-    add_to_track(edit track, @settings.rate, sample, from, to)
-  }
-
-  proof if @settings.is_continuous {
-    curves_after_sample(old self, @curves, @feeds, sensor, sample, from, to, changes)
-  }
-
-  prove every change in changes { from < to and from <= change.tick < @next_tick }
+  changes = @feeds[sensor].receive(sample, emitted)
+  proof on_time_samples_change_only_what_is_uncertain(old self, sensor, sample, changes)
+  prove every change in changes { @first_tick <= change.tick < @next_tick }
 
   @covered = widened(@covered, sample.time)
   @last_arrival = @clock
@@ -245,109 +223,11 @@ pub fn Fuser.receive(edit self, sensor: Size, sample: Sample) -> List<Revision> 
   revisions
 }
 
-// Adds a sample whose reach is the ticks in from..to, and returns the poses that it changes.
-fn add_to_track(edit track: Track, rate: Rate, sample: Sample, from: Int, to: Int) -> List<Point> {
-  proved require are_ticks_in_reach(track, rate, sample, from, to)
-  claim terminates
-  claim is_added(track, old track, sample) and is_in_tick_order(result)
-  claim every change in result {
-    from <= change.tick < to
-      and change.pose == change.pose.standard()
-      and track.gives(tick_time(rate, change.tick), change.pose)
-      and not (old track).gives(tick_time(rate, change.tick), change.pose)
-  }
-
-  claim every tick in from..to {
-    result.any(change => change.tick == tick)
-      or track.is_unchanged_at(old track, tick_time(rate, tick))
-  }
-
-  earlier_poses =
-    List.filled_by(to - from, offset => track.pose_at(ticks.time_of(rate, from + offset)))
-  track.add(sample)
-
-  var changes = List<Point>()
-  for tick in from..to {
-    invariant every change in changes { from <= change.tick < tick }
-    invariant every other in from..tick {
-      changes.any(change => change.tick == other)
-        or track.is_unchanged_at(old track, tick_time(rate, other))
-    }
-
-    pose = track.pose_at(ticks.time_of(rate, tick)) else never
-    if earlier_poses[tick - from] != pose { changes.push(Point { tick, pose }) }
-  }
-
-  changes
-}
-
-// Does the same with continuous signs, so the changes may go on past its reach.
-fn add_to_curve(
-  edit curve: Curve,
-  edit track: Track,
-  rate: Rate,
-  sample: Sample,
-  from: Int,
-  to: Int,
-) -> List<Point> {
-  proved require are_ticks_in_reach(track, rate, sample, from, to)
-  claim terminates
-  claim is_added(track, old track, sample) and curve.differs_by(old curve, result)
-  claim every change in result { from < to and from <= change.tick }
-  claim has_rotations(curve, old curve, track, rate, from, to)
-
-  track.add(sample)
-  poses = List.filled_by(
-    to - from,
-    offset => track.pose_at(ticks.time_of(rate, from + offset)) else never,
-  )
-
-  curve.revise(from, poses)
-}
-
-// Returns the range of emitted ticks that a sample could change. Leaving out the gaps that stay too
-// long, and those where the sensor stays at rest, keeps a backlog from going over the rest of its
-// dropout for each sample.
-fn Fuser.ticks_in_reach(self, sensor: Size, sample: Sample) -> (Int, Int) {
-  require sensor < @feeds.size
-  claim @first_tick <= result.0 <= result.1 and (result.0 == result.1 or result.1 <= @next_tick)
-  claim every tick in @first_tick..@next_tick {
-    (result.0 <= tick < result.1)
-      == @feeds[sensor].track.is_in_reach(tick_time(@settings.rate, tick), sample)
-  }
-
-  // A sample from a sensor at rest goes over only the empty rows that it fills.
-  claim if @feeds[sensor].track.matches_neighbours(sample) {
-    every tick in result.0..result.1 {
-      not @feeds[sensor].track.has_pose(tick_time(@settings.rate, tick))
-    }
-  }
-
-  track = @feeds[sensor].track
-  time = sample.time
-  var first: Int = time, last: Int = time
-  if track.at_or_before(time - 1) is some(before)
-      and is_bridged(@settings.max_gap, before.time, time) {
-    first = before.time + 1
-  }
-
-  if track.at_or_after(time + 1) is some(after)
-      and is_bridged(@settings.max_gap, time, after.time) {
-    last = after.time - 1
-  }
-
-  from = max(@first_tick, ticks.first_tick_from(@settings.rate, first))
-  to = min(@next_tick, ticks.first_tick_from(@settings.rate, last + 1))
-  if to <= from or track.detects_repeat(sample) { (from, from) } else { (from, to) }
-}
-
 // Emits the next tick, if it became certain before the clock's time.
 pub fn Fuser.emit(edit self) -> Frame? {
   claim terminates
   claim if result is none { identical(self, old self) }
-  claim identical(@feeds, old @feeds)
-    and @clock == old @clock
-    and @last_arrival == old @last_arrival
+  claim @clock == old @clock and @last_arrival == old @last_arrival
 
   claim every tick: Int { @revision_count(tick) == (old self).revision_count(tick) }
   claim if result is some(frame) { @revision_count(frame.tick) == 0 }
@@ -395,54 +275,43 @@ pub fn Fuser.emit(edit self) -> Frame? {
     }
   }
 
-  claim if result is some(frame) {
-    frame.poses.size == @feeds.size and every sensor in 0..@feeds.size {
-      @feeds[sensor].track.gives(frame.time, frame.poses[sensor])
-        and @feeds[sensor].track.has_pose(frame.time) == (frame.poses[sensor] is not none)
-        and has_sign(@settings.is_continuous, @curves[sensor], frame.tick, frame.poses[sensor])
-    }
-  }
+  claim if result is some(frame) { are_rows_of(@feeds, frame.tick, frame.time, frame.poses) }
 
-  // The earlier ticks keep their signs.
-  claim if result is some(frame) { are_same_but_at(old @curves, @curves, frame.tick) }
+  // The samples stay as they were, and the earlier ticks keep their signs.
+  claim if result is some(frame) { are_same_but_at(old @feeds, @feeds, frame.tick) }
 
   if @last_arrival >= @clock { return none }
   tick = if @has_started() { @next_tick } else { try @earliest_tick() }
   time = ticks.time_of(@settings.rate, tick)
   if not (@covered?.has(time) else false) { return none }
   (slowest, certain_from) = try last_to_be_certain(@feeds, time, @clock)
-  var poses = @feeds.map(feed => feed.track.pose_at(time))
-  prove every sensor, feed in @feeds {
-    feed.track.gives(time, poses[sensor])
-      and feed.track.has_pose(time) == (poses[sensor] is not none)
-  }
-
+  waited_for = @blame.waited_for(@feeds, time, slowest, certain_from, @last_arrival)
+  proof curves_end_before(self, tick)
   if not @has_started() { @first_tick = tick }
   @next_tick = tick + 1
-  if @settings.is_continuous {
-    append_to_curves(edit @curves, tick, edit poses)
-    proof curves_after_tick(old self, @curves, tick, poses)
-  }
-
-  waited_for = @blame.waited_for(@feeds, time, slowest, certain_from, @last_arrival)
+  poses = emit_rows(edit @feeds, tick, time)
+  proof curves_after_tick(old self, @feeds, tick, poses)
   Frame { tick, time, emitted_at: max(certain_from, @last_arrival), waited_for, poses }
 }
 
-// Gives each sensor's pose its sign.
-fn append_to_curves(edit curves: [Curve], tick: Int, edit poses: [Pose?]) {
-  proved require curves.size == poses.size and tick < Int.max_value()
-  proved require every curve in curves {
-    every other: Int { other < tick or curve.at(other) is none }
+fn emit_rows(edit feeds: [Feed], tick: Int, time: Int) -> List<Pose?> {
+  proved require tick < Int.max_value() and every feed in feeds {
+    every other: Int { other < tick or feed.curve_at(other) is none }
   }
 
   claim terminates
-  claim are_same_but_at(old curves, curves, tick)
-  claim every sensor, pose in poses {
-    pose == curves[sensor].at(tick) and pose?.standard() == (old poses)[sensor]?.standard()
-  }
+  claim are_same_but_at(old feeds, feeds, tick) and are_rows_of(feeds, tick, time, result)
 
-  for sensor in 0..poses.size {
-    if poses[sensor] is some(pose) { poses[sensor] = curves[sensor].append(tick, pose) }
+  var rows: List<Pose?> = List.filled(feeds.size, none)
+  for sensor in 0..feeds.size { rows[sensor] = feeds[sensor].emit(tick, time) }
+  rows
+}
+
+pub spec fn are_rows_of(feeds: [Feed], tick: Int, time: Int, rows: [Pose?]) -> Bool {
+  rows.size == feeds.size and every sensor, feed in feeds {
+    feed.track.gives(time, rows[sensor])
+      and feed.track.has_pose(time) == (rows[sensor] is not none)
+      and feed.has_sign(tick, rows[sensor])
   }
 }
 

@@ -151,13 +151,9 @@ test "a sample at rest revises nothing, unless a neighbour or the sample it repl
   expect fuser.revised_by(1004, 0, 350, 30.0) == [(3, 4)]
 }
 
-test "a sample of a backlog doesn't go over the ticks that stay empty" {
+test "with a longest gap, every tick of a long dropout comes out" {
   var fuser = fuser_with([10us], 250us)
   fuser.deliver(0, 0, 0, 0.0)
   fuser.deliver(0, 0, 5000, 0.0)
   expect fuser.ticks_before(9000).size == 51
-  expect [250, 2500, 4750].map(time => fuser.ticks_in_reach(0, Sample {
-    time,
-    orientation: turned(0.0),
-  })) == [(1, 3), (25, 26), (48, 50)]
 }

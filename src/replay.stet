@@ -4,10 +4,8 @@ must only panic explicitly
 part proofs/replay, proofs/promptness, proofs/signs
 
 import ./curve { Curve, never_jumps }
-import ./feed { Feed, Lateness, is_late }
-import ./fuser {
-  Frame, Fuser, Revision, are_same_but_at, curve_starts_with_the_stream, has_sign, is_covered,
-}
+import ./feed { Feed, Lateness, curve_starts_with_the_stream, is_late }
+import ./fuser { Frame, Fuser, Revision, are_same_but_at, are_same_but_for, is_covered }
 import ./orientation { Pose }
 import ./settings { Settings }
 import ./stream {
@@ -91,11 +89,12 @@ fn emit_before<E>(edit fuser: Fuser, edit stream: Stream, time: Int, handle: fn(
 
   proof waiting_keeps_ticks_certain(fuser.feeds, stream, fuser.clock, time)
   fuser.wait_until(time)
-  spec var curves = fuser.curves
+  spec var feeds = fuser.feeds
   while fuser.emit() is some(frame) {
-    invariant is_in_step(fuser, stream) and fuser.clock == time and identical(curves, fuser.curves)
+    invariant is_in_step(fuser, stream) and fuser.clock == time and identical(feeds, fuser.feeds)
     invariant has_none_overdue(stream, stream.log, fuser.last_arrival)
 
+    proof tracks_stay_in_step(feeds, fuser.feeds, stream, time, frame.tick)
     proof agree_on_certainty(fuser, stream)
     proof stamps_never_go_back(fuser, stream, frame)
     prove every sensor, pose in frame.poses {
@@ -105,11 +104,11 @@ fn emit_before<E>(edit fuser: Fuser, edit stream: Stream, time: Int, handle: fn(
     }
 
     proof poses_after_tick(fuser.feeds, stream.frames, stream.revisions, frame)
-    proof signs_after_tick(curves, fuser, stream.frames, stream.revisions, frame)
+    proof signs_after_tick(feeds, fuser, stream.frames, stream.revisions, frame)
     proof new_tick_is_certain(fuser.feeds, stream, time, frame)
     proof next_tick_is_prompt(stream, fuser.last_arrival, frame)
     stream.emit(frame, handle)
-    spec curves = fuser.curves
+    spec feeds = fuser.feeds
   }
 
   proof agree_on_certainty(fuser, stream)
@@ -140,9 +139,8 @@ fn receive<E>(edit fuser: Fuser, edit stream: Stream, arrival: Arrival, handle: 
     revisions,
   )
   proof signs_after_revisions(
-    old fuser.curves,
-    fuser.curves,
-    fuser.settings.is_continuous,
+    old fuser.feeds,
+    fuser.feeds,
     arrival.sensor,
     stream.frames,
     stream.revisions,
@@ -170,7 +168,7 @@ fn receive<E>(edit fuser: Fuser, edit stream: Stream, arrival: Arrival, handle: 
         != revision.pose by {
       if fuser.settings.is_continuous {
         changes_the_curve(
-          old fuser.curves,
+          old fuser.feeds,
           stream.frames,
           old stream.revisions,
           done,
@@ -193,7 +191,7 @@ fn receive<E>(edit fuser: Fuser, edit stream: Stream, arrival: Arrival, handle: 
 
   prove stream.revisions == old stream.revisions + revisions
   prove has_same_poses(fuser.feeds, stream.frames, stream.revisions)
-  prove has_same_signs(fuser.settings.is_continuous, fuser.curves, stream.frames, stream.revisions)
+  prove has_same_signs(fuser.feeds, stream.frames, stream.revisions)
   prove has_same_revisions(fuser, stream.revisions)
   prove has_stamps_in_order(fuser, stream)
 }

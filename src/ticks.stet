@@ -46,3 +46,13 @@ pub proof fn times_never_repeat(rate: Rate, earlier: Int, later: Int) {
   require earlier < later
   claim tick_time(rate, earlier) < tick_time(rate, later)
 }
+
+// The ticks in first..next.
+pub data TickRange { rate: Rate, first: Int, next: Int }
+
+// True if each of its ticks is at a time that a log may give.
+pub spec fn TickRange.is_valid(self) -> Bool {
+  @first <= @next and every tick in @first..@next {
+    is_in_range(@rate, tick) and -max_time <= tick_time(@rate, tick) <= max_time
+  }
+}

@@ -9,7 +9,7 @@ spec fn is_in_step(fuser: Fuser, stream: Stream) -> Bool {
     and has_same_samples(fuser.feeds, stream.log)
     and has_same_revisions(fuser, stream.revisions)
     and has_same_poses(fuser.feeds, stream.frames, stream.revisions)
-    and has_same_signs(fuser.settings.is_continuous, fuser.curves, stream.frames, stream.revisions)
+    and has_same_signs(fuser.feeds, stream.frames, stream.revisions)
     and is_certain_unless_reopened(
       fuser.feeds, stream.log, stream.sensors, stream.frames, fuser.clock,
     )
@@ -194,6 +194,23 @@ proof fn emitted_tick_is_spanned(fuser: Fuser, stream: Stream, tick: Int) {
   agree_on_both_sides(fuser.feeds, stream.log, tick_time(fuser.settings.rate, tick))
 }
 
+// Emitting a tick changes only the curves.
+proof fn tracks_stay_in_step(
+  earlier: [Feed],
+  later: [Feed],
+  stream: Stream,
+  clock: Int,
+  tick: Int,
+) {
+  require are_same_but_at(earlier, later, tick)
+  require has_same_samples(earlier, stream.log),
+    has_same_poses(earlier, stream.frames, stream.revisions)
+  require is_certain_unless_reopened(earlier, stream.log, stream.sensors, stream.frames, clock)
+  claim has_same_samples(later, stream.log)
+    and has_same_poses(later, stream.frames, stream.revisions)
+  claim is_certain_unless_reopened(later, stream.log, stream.sensors, stream.frames, clock)
+}
+
 proof fn poses_after_tick(feeds: [Feed], frames: [Frame], revisions: [Revision], next: Frame) {
   require has_same_poses(feeds, frames, revisions), count_for(next.tick, revisions) == 0
   require next.poses.size == feeds.size
@@ -213,15 +230,9 @@ proof fn others_leave_it_alone(frame: Frame, sensor: Int, earlier: [Revision], l
 }
 
 proof fn samples_after_arrival(earlier: [Feed], later: [Feed], log: [Arrival], arrival: Arrival) {
-  require has_same_samples(earlier, log), is_same_but(earlier, later, arrival.sensor)
+  require has_same_samples(earlier, log), are_same_but_for(earlier, later, arrival.sensor)
   require later[arrival.sensor].track.is_with(earlier[arrival.sensor].track, arrival.sample)
   claim has_same_samples(later, log + [arrival])
-}
-
-spec fn is_same_but(earlier: [Feed], later: [Feed], sensor: Int) -> Bool {
-  later.size == earlier.size
-    and 0 <= sensor < later.size
-    and every other in 0..later.size { other == sensor or identical(later[other], earlier[other]) }
 }
 
 // `batch` is the revisions that one sample causes, and `past` is those before it.
@@ -233,7 +244,7 @@ proof fn poses_after_revisions(
   past: [Revision],
   batch: [Revision],
 ) {
-  require has_same_poses(earlier, frames, past), is_same_but(earlier, later, sensor)
+  require has_same_poses(earlier, frames, past), are_same_but_for(earlier, later, sensor)
   require every revision in batch { revision.sensor == sensor }
   require every frame in frames {
     every revision in batch {
@@ -311,7 +322,7 @@ proof fn only_late_samples_reopen(
   arrival: Arrival,
 ) {
   require is_certain_unless_reopened(earlier, stream.log, stream.sensors, stream.frames, arrival.at)
-  require is_same_but(earlier, later, arrival.sensor)
+  require are_same_but_for(earlier, later, arrival.sensor)
   require every frame in stream.frames { frame.emitted_at < arrival.at }
   require every time: Int {
     later[arrival.sensor].is_certain(time, arrival.at - 1)

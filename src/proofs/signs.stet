@@ -2,16 +2,11 @@
 // never jump.
 part of replay
 
-spec fn has_same_signs(
-  is_continuous: Bool,
-  curves: [Curve],
-  frames: [Frame],
-  revisions: [Revision],
-) -> Bool {
+spec fn has_same_signs(feeds: [Feed], frames: [Frame], revisions: [Revision]) -> Bool {
   opaque
   every frame in frames {
-    every sensor, curve in curves {
-      has_sign(is_continuous, curve, frame.tick, latest_pose(frame, sensor, revisions))
+    every sensor, feed in feeds {
+      feed.has_sign(frame.tick, latest_pose(frame, sensor, revisions))
     }
   }
 }
@@ -51,34 +46,28 @@ proof fn row_is_signed(
   tick: Int,
   row: Pose?,
 ) {
-  require 0 <= sensor < fuser.curves.size, are_ticks_from(fuser.first_tick, frames)
+  require 0 <= sensor < fuser.feeds.size, are_ticks_from(fuser.first_tick, frames)
   require fuser.first_tick <= tick <= min(fuser.first_tick + frames.size, fuser.next_tick)
-  require has_sign(fuser.settings.is_continuous, fuser.curves[sensor], tick, row)
+  require fuser.feeds[sensor].has_sign(tick, row)
   require every frame in frames {
     frame.tick >= tick
-      or has_sign(
-        fuser.settings.is_continuous,
-        fuser.curves[sensor],
-        frame.tick,
-        latest_pose(frame, sensor, revisions),
-      )
+      or fuser.feeds[sensor].has_sign(frame.tick, latest_pose(frame, sensor, revisions))
   }
 
   claim is_signed_in(frames, revisions, fuser.settings.is_continuous, sensor, tick, row)
 
-  if fuser.settings.is_continuous {
+  if fuser.feeds[sensor].curve is some(curve) {
     // The stream and the curve have the same pose before this tick.
-    curve_starts_with_the_stream(fuser, sensor)
-    agree_on_pose_before(fuser.curves[sensor], fuser.first_tick, frames, revisions, sensor, tick)
-    never_jumps(fuser.curves[sensor], tick)  // The curve's pose follows that one.
+    curve_starts_with_the_stream(fuser.feeds[sensor], fuser.emitted())
+    agree_on_pose_before(curve, fuser.first_tick, frames, revisions, sensor, tick)
+    never_jumps(curve, tick)  // The curve's pose follows that one.
   }
 }
 
 proof fn last_rows_are_signed(fuser: Fuser, frames: [Frame], revisions: [Revision]) {
-  require has_same_ticks(fuser, frames),
-    has_same_signs(fuser.settings.is_continuous, fuser.curves, frames, revisions)
+  require has_same_ticks(fuser, frames), has_same_signs(fuser.feeds, frames, revisions)
   claim every frame in frames {
-    every sensor in 0..fuser.curves.size {
+    every sensor in 0..fuser.feeds.size {
       is_signed_in(
         frames,
         revisions,
@@ -100,23 +89,21 @@ proof fn last_rows_are_signed(fuser: Fuser, frames: [Frame], revisions: [Revisio
   }
 }
 
-// `earlier` is the curves before the fuser emitted `next`.
+// `earlier` is the feeds before the fuser emitted `next`.
 proof fn signs_after_tick(
-  earlier: [Curve],
+  earlier: [Feed],
   fuser: Fuser,
   frames: [Frame],
   revisions: [Revision],
   next: Frame,
 ) {
-  require has_same_signs(fuser.settings.is_continuous, earlier, frames, revisions)
-  require are_same_but_at(earlier, fuser.curves, next.tick), count_for(next.tick, revisions) == 0
+  require has_same_signs(earlier, frames, revisions)
+  require are_same_but_at(earlier, fuser.feeds, next.tick), count_for(next.tick, revisions) == 0
   require are_ticks_from(fuser.first_tick, frames), next.tick == fuser.first_tick + frames.size
-  require next.tick < fuser.next_tick, next.poses.size == fuser.curves.size
-  require every sensor, pose in next.poses {
-    has_sign(fuser.settings.is_continuous, fuser.curves[sensor], next.tick, pose)
-  }
+  require next.tick < fuser.next_tick, next.poses.size == fuser.feeds.size
+  require every sensor, pose in next.poses { fuser.feeds[sensor].has_sign(next.tick, pose) }
 
-  claim has_same_signs(fuser.settings.is_continuous, fuser.curves, frames + [next], revisions)
+  claim has_same_signs(fuser.feeds, frames + [next], revisions)
   claim every sensor, pose in next.poses {
     is_signed_in(frames, revisions, fuser.settings.is_continuous, sensor, next.tick, pose)
   } by {
@@ -128,35 +115,30 @@ proof fn signs_after_tick(
 
 // `batch` is the revisions that one sample causes, and `past` is those before it.
 proof fn signs_after_revisions(
-  earlier: [Curve],
-  later: [Curve],
-  is_continuous: Bool,
+  earlier: [Feed],
+  later: [Feed],
   sensor: Int,
   frames: [Frame],
   past: [Revision],
   batch: [Revision],
 ) {
-  require has_same_signs(is_continuous, earlier, frames, past)
-  require later.size == earlier.size, 0 <= sensor < later.size
-  require every other in 0..later.size {
-    other == sensor or identical(later[other], earlier[other])
-  }
-
+  require has_same_signs(earlier, frames, past)
+  require are_same_but_for(earlier, later, sensor),
+    (later[sensor].curve is none) == (earlier[sensor].curve is none)
   require every revision in batch {
-    revision.sensor == sensor
-      and has_sign(is_continuous, later[sensor], revision.tick, revision.pose)
+    revision.sensor == sensor and later[sensor].has_sign(revision.tick, revision.pose)
   }
 
   require every frame in frames {
     batch.any(revision => revision.tick == frame.tick)
-      or later[sensor].at(frame.tick) == earlier[sensor].at(frame.tick)
+      or later[sensor].curve_at(frame.tick) == earlier[sensor].curve_at(frame.tick)
   }
 
-  claim has_same_signs(is_continuous, later, frames, past + batch)
+  claim has_same_signs(later, frames, past + batch)
 
   prove every frame in frames {
-    every other, curve in later {
-      has_sign(is_continuous, curve, frame.tick, latest_pose(frame, other, past + batch))
+    every other, feed in later {
+      feed.has_sign(frame.tick, latest_pose(frame, other, past + batch))
     }
   } by {
     if other == sensor and batch.any(revision => revision.tick == frame.tick) {
@@ -175,15 +157,14 @@ proof fn revision_is_signed(
   batch: [Revision],
   position: Int,
 ) {
-  require has_same_ticks(fuser, frames),
-    has_same_signs(fuser.settings.is_continuous, fuser.curves, frames, past + batch)
-  require 0 <= position < batch.size, batch[position].sensor < fuser.curves.size
+  require has_same_ticks(fuser, frames), has_same_signs(fuser.feeds, frames, past + batch)
+  require 0 <= position < batch.size, batch[position].sensor < fuser.feeds.size
   require fuser.first_tick <= batch[position].tick < fuser.next_tick
   require every revision in batch[position..] { revision.tick >= batch[position].tick }
 
   spec next = batch[position]
 
-  require has_sign(fuser.settings.is_continuous, fuser.curves[next.sensor], next.tick, next.pose)
+  require fuser.feeds[next.sensor].has_sign(next.tick, next.pose)
 
   claim is_signed_in(
     frames,
@@ -209,17 +190,18 @@ proof fn revision_is_signed(
 
 // `done` is the revisions that the same sample has already caused, which were for other ticks.
 proof fn changes_the_curve(
-  curves: [Curve],
+  feeds: [Feed],
   frames: [Frame],
   past: [Revision],
   done: [Revision],
   position: Int,
   revision: Revision,
 ) {
-  require has_same_signs(true, curves, frames, past),
+  require has_same_signs(feeds, frames, past),
     0 <= position < frames.size,
-    revision.sensor < curves.size
+    revision.sensor < feeds.size
   require frames[position].tick == revision.tick, every each in done { each.tick != revision.tick }
-  require curves[revision.sensor].at(revision.tick) != revision.pose
+  require feeds[revision.sensor].curve is not none,
+    feeds[revision.sensor].curve_at(revision.tick) != revision.pose
   claim latest_pose(frames[position], revision.sensor, past + done) != revision.pose
 }
