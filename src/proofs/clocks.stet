@@ -64,7 +64,6 @@ proof fn between_neighbours(
   claim if is_reached and not is_short { not has_no_long_silence(log, max_gap, sensor_count) } by {
     // The stream could reach the first microsecond of the gap, which is too far from the samples.
     prove is_spanned(log, max_gap, sensor_count, earlier + 1)
-    prove not is_near_samples(log, max_gap, earlier + 1)
   }
 
   claim if (is_short or not is_reached)

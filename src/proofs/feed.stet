@@ -91,5 +91,6 @@ pub proof fn curve_starts_with_the_stream(feed: Feed, emitted: TickRange) {
   require feed.has_curve_for(emitted)
   claim if feed.curve is some(curve) { curve.before(emitted.first) is none }
 
+  // It has no pose at any earlier tick.
   if feed.curve is some(curve) { has_none_before(curve, emitted.first) }
 }

@@ -18,8 +18,6 @@ proof fn curves_end_before(fuser: Fuser, tick: Int) {
   require not fuser.has_started() or tick == fuser.next_tick
   claim every feed in fuser.feeds {
     every other: Int { other < tick or feed.curve_at(other) is none }
-  } by {
-    prove feed.has_curve_for(fuser.emitted())
   }
 }
 
@@ -79,6 +77,7 @@ proof fn on_time_samples_change_only_what_is_uncertain(
       is_late(newcomer.time, fuser.feeds[sensor].lateness, fuser.clock)
     }
   } by {
+    // That holds of any feed, at any time.
     only_late_samples_reach_what_is_certain(
       fuser.feeds[sensor],
       tick_time(fuser.settings.rate, tick),

@@ -55,11 +55,5 @@ proof fn none_overdue_after_arrival(fuser: Fuser, stream: Stream, arrival: Arriv
   require if fuser.last_arrival < arrival.at { stream.has_none_due(arrival.at - 1) }
   claim has_none_overdue(stream, stream.log + [arrival], arrival.at)
 
-  if fuser.last_arrival < arrival.at {
-    if stream.frames.last() is some(last) {
-      prove is_covered(fuser.feeds, tick_time(fuser.settings.rate, last.tick))
-    }
-
-    none_is_overdue_if_none_is_due(stream, arrival.at)
-  }
+  if fuser.last_arrival < arrival.at { none_is_overdue_if_none_is_due(stream, arrival.at) }
 }

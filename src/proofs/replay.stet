@@ -190,8 +190,6 @@ proof fn emitted_tick_is_spanned(fuser: Fuser, stream: Stream, tick: Int) {
     stream.sensors.size,
     tick_time(fuser.settings.rate, tick),
   )
-
-  agree_on_both_sides(fuser.feeds, stream.log, tick_time(fuser.settings.rate, tick))
 }
 
 // Emitting a tick changes only the curves.
